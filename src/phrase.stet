@@ -1,0 +1,38 @@
+// A phrase is the unit that a blow moves. The stock writes each one with its scansion: a hyphen
+// divides syllables, and a star marks one that takes a beat, as in "when you *hear me
+// play *met-al".
+
+pub data Phrase {
+  text: Text = "",            // as it's printed, with any punctuation that joins it to a neighbor
+  words: List<Text> = [],     // in lower case, without punctuation
+  stresses: List<Bool> = [],  // one for each syllable, and true where it takes a beat
+}
+
+const punctuation = ascii_set(",;:.!?\"[]")
+
+// Returns the words of a text, in the form in which words are compared.
+pub fn words_of(text: Str) -> List<Text> {
+  text.words().map(word => word.trim_chars(punctuation).lower_ascii()).filter(w => not w.is_empty())
+}
+
+pub fn Phrase.new(marked: Str) -> Phrase {
+  var stresses = List<Bool>()
+  for word in words_of(marked) {
+    for syllable in word.split('-') { stresses.push(syllable.starts_with("*")) }
+  }
+
+  text = marked.replace("*", "").replace("-", "")
+  Phrase { text, words: words_of(text), stresses }
+}
+
+pub fn Phrase.is_empty(self) -> Bool { @words.is_empty() }
+
+test "a phrase is read from its scansion" {
+  phrase = Phrase(", for I *sweet-en raw *met-al")
+  expect phrase.text == ", for I sweeten raw metal"
+  expect phrase.words == ["for", "i", "sweeten", "raw", "metal"]
+  expect phrase.stresses == [false, false, true, false, false, true, false]
+}
+
+expect Phrase("") == Phrase {}
+expect words_of("  \"Won't\" [settle]. ; ") == ["won't", "settle"]

@@ -1,0 +1,5 @@
+#!/bin/sh
+# Runs the built program, $PROGRAM.
+set -eu
+
+"$PROGRAM" | grep -q 'Keep upright'
