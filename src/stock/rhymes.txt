@@ -1,7 +1,7 @@
 # Each row is one rhyming sound. Words that are joined by a slash also begin their last stressed
 # syllable alike, so they repeat each other and don't count as a rhyme.
 settle metal kettle fettle
-ignite/night/tonight right bright light/polite/flight sight white
+ignite/night/tonight right bright fright light/polite/flight sight white
 expand band hand land grand stand demand
 explode/load corrode/road owed code
 escape/cape shape tape scrape
@@ -50,3 +50,4 @@ hands bands stands
 sparks marks barks larks
 rim trim hymn dim
 stage age page
+pressure fresher
