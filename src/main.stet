@@ -1,8 +1,8 @@
 // Hammer the Warning Label: two steelpan tuners beat a drum's label into verse, and you judge.
-import ./meter
-import ./phrase { Phrase }
+import random
+import ./label
 
 fn main() {
-  line = Phrase("Keep *up-right, my *friend, when you *hear me play *met-al.")
-  if meter.scans(line.stresses) { Console.print(line.text) }
+  var rng = random.new(Random.below(1_000_000))
+  Console.print(label.generate(edit rng).text())
 }

@@ -9,6 +9,7 @@ pub data Phrase {
 }
 
 const punctuation = ascii_set(",;:.!?\"[]")
+const pauses = ascii_set(",;")
 
 // Returns the words of a text, in the form in which words are compared.
 pub fn words_of(text: Str) -> List<Text> {
@@ -26,6 +27,38 @@ pub fn Phrase.new(marked: Str) -> Phrase {
 }
 
 pub fn Phrase.is_empty(self) -> Bool { @words.is_empty() }
+
+// Joins phrases into a sentence. Where two marks meet, as in "my friend," and "; I play", the later
+// one stays.
+pub fn sentence(phrases: [Phrase]) -> Text {
+  var text = ""
+  for phrase in phrases {
+    if phrase.is_empty() { continue }
+    if pauses.has(phrase.text[0]) {
+      text = text.trim_end_chars(pauses) + phrase.text
+    } else {
+      text = text + " " + phrase.text
+    }
+  }
+
+  body = text.trim_chars(pauses).trim()
+  if body.is_empty() { return "" }
+  capitalized(if body.strip_suffix("\"") is some(quoting) { "{quoting}.\"" } else { "{body}." })
+}
+
+pub fn capitalized(text: Str) -> Text {
+  first = text.first_chars(1)
+  first.upper_ascii() + text[first.size..]
+}
+
+test "phrases join into a sentence" {
+  expect sentence([Phrase("keep *up-right"), Phrase(", my *friend,"), Phrase("; I *play")])
+    == "Keep upright, my friend; I play."
+  expect sentence([Phrase(""), Phrase("keep *dry"), Phrase(", my *friend,")])
+    == "Keep dry, my friend."
+  expect sentence([Phrase("you *said,"), Phrase("\"I *play\"")]) == "You said, \"I play.\""
+  expect sentence([Phrase("")]) == ""
+}
 
 test "a phrase is read from its scansion" {
   phrase = Phrase(", for I *sweet-en raw *met-al")

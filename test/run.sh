@@ -2,4 +2,4 @@
 # Runs the built program, $PROGRAM.
 set -eu
 
-"$PROGRAM" | grep -q 'Keep upright'
+"$PROGRAM" | grep -q '^[A-Z].*\. [A-Z].*\.$'

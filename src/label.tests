@@ -1,0 +1,25 @@
+fn label_texts(count: Int) -> List<Text> {
+  var rng = random.new(1)
+  List.filled_by(count, _ => generate(edit rng).text())
+}
+
+test "the brief's label is in stock" {
+  expect warnings_of(:order).any(warning => warning.text() == "Keep upright.")
+  expect warnings_of(:fluid).any(warning => warning.text() == "Contents may settle.")
+}
+
+test "small print pads a warning out, but isn't needed to recognize it" {
+  padded = warnings_of(:order)[0].padded_forms()
+  expect padded.map(warning => warning.text())
+    == ["Keep upright at all times.", "Please keep upright."]
+  expect padded.all(warning => warning.words() == ["keep", "upright"])
+}
+
+test "labels seldom come round again" { expect Set.of(label_texts(200)).size >= 195 }
+
+test "a label is two different sentences" {
+  for text in label_texts(200) {
+    sentences = text.split('.').map(sentence => sentence.trim())
+    expect sentences.size == 3 and sentences[0] != sentences[1] and sentences[2] == ""
+  }
+}
