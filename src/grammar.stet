@@ -1,0 +1,120 @@
+// The grammar says what may stand in each slot of a line. Any mix of its choices reads as English,
+// though few of them scan.
+//
+//     front                  | head         | body          | aside      | tail
+//                            |              | Keep upright, | my friend, | when you hear me play metal
+//     My hammer is king, and | the contents | won't settle  |            |
+import ./boast { Boast, BoastKind, Theme, boasts }
+import ./label { Warning, WarningKind }
+import ./phrase { Phrase }
+
+pub type Slot = front | head | body | aside | tail
+
+pub data Choice {
+  phrase: Phrase,
+  boast: Size? = none,     // the position in `boasts` of the one that it holds
+  is_plain: Bool = false,  // a tuner who can would sooner use something else
+}
+
+// The grammar of one line. A line begins with the first choice in each slot.
+pub data Form {
+  choices: [List<Choice>; 5],
+  warning: List<Text>,  // the words that the line has to be recognized by
+  theme: Theme?,
+} where choices.all(slot => not slot.is_empty())
+
+pub fn Form.choices_in(self, slot: Slot) -> [Choice] { @choices[Int(slot)] }
+
+const lead_ins: List<Text> = [
+  "just", "now", "I *warn you,", "I *beg you,", "be *wise and", "take *heed and",
+]
+
+const asides: List<Text> = [
+  ", my *friend,",
+  ", my *dear,",
+  ", old *pard-ner,",
+  ", dear *ri-val,",
+  ", pro-*fess-or,",
+  ", if you *please,",
+  ", if you *can,",
+  "to-*night",
+]
+
+// What may stand in for a hazard's own subject or verb.
+table stand_in_subjects(kind: WarningKind) -> List<Text> {
+  :order   => []
+  :fluid   => ["the *judg-es", "the *danc-ers", "the *crowds"]
+  :fitting => ["your *tro-phies", "your *med-als", "your *cups"]
+}
+
+table stand_in_verbs(kind: WarningKind) -> List<Text> {
+  :order   => []
+  :fluid   => ["may *dance", "may well *dance", "may *sing", "may ap-*plaud"]
+  :fitting => ["may *blush", "may well *blush", "may *cry", "may com-*plain"]
+}
+
+// What joins a boast to the warning before it.
+table links_after(warning: WarningKind, boast: BoastKind) -> List<Text> {
+  _        | :flourish => [""]
+  :order   | _         => [";", ", for"]
+  :fluid   | :brag     => [";", ", for", ", and"]
+  :fluid   | :jab      => [";", ", while"]
+  :fitting | :brag     => [";", ", but", ", while"]
+  :fitting | :jab      => [";", ", for", ", and"]
+}
+
+// What joins a boast to the warning after it.
+table links_before(warning: WarningKind, boast: BoastKind) -> List<Text> {
+  _      | :flourish => [","]
+  :order | _         => [";", ", so"]
+  _      | _         => [";", ", and"]
+}
+
+pub fn form_of(warning: Warning) -> Form {
+  kind = warning.kind
+  heads = if kind == :order {
+    optional(if warning.is_polite { "please" } else { "" }, lead_ins)
+  } else {
+    from_label(warning.subjects + stand_in_subjects(kind))
+  }
+
+  Form {
+    choices: [
+      with_boasts(boast => links_before(kind, boast.kind).map(link => "{boast.marked}{link}")),
+      heads,
+      from_label(warning.predicates + stand_in_verbs(kind)),
+      optional(warning.small_print, asides),
+      with_boasts(boast => links_after(kind, boast.kind).map(link => "{link} {boast.marked}")),
+    ],
+    warning: warning.words(),
+    theme: warning.theme,
+  }
+}
+
+// The choices for a slot that's never empty, of which the label prints the first.
+fn from_label(marked: [Text]) -> List<Choice> {
+  List.filled_by(marked.size, i => Choice { phrase: Phrase(marked[i]), is_plain: i == 0 })
+}
+
+// The choices for a slot that may be empty, and where the label may have printed something.
+fn optional(printed: Str, others: [Text]) -> List<Choice> {
+  var choices = List<Choice>()
+  if not printed.is_empty() {
+    choices.push(Choice { phrase: Phrase(printed), is_plain: true })
+  }
+
+  choices.push(Choice { phrase: Phrase {} })
+  choices + others.map(marked => Choice { phrase: Phrase(marked) })
+}
+
+// The choices for a slot that begins empty, and may take any boast in each of its wordings.
+fn with_boasts(wordings: fn(Boast) -> List<Text>) -> List<Choice> {
+  var choices: List<Choice> = [Choice { phrase: Phrase {} }]
+  for at, boast in boasts {
+    for marked in wordings(boast) {
+      choices.push(Choice { phrase: Phrase(marked.trim()), boast: at })
+    }
+  }
+
+  choices
+}

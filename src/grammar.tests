@@ -1,0 +1,96 @@
+// The meter trusts the stock's marks, so these tests check them against English spelling, and
+// against each other.
+import ./rhyme
+import ./samples { every_warning }
+
+fn every_phrase() -> List<Phrase> {
+  var phrases = Set.of(boasts.map(boast => Phrase(boast.retort)))
+  for warning in every_warning() {
+    for choices in form_of(warning).choices { phrases.extend(choices.map(choice => choice.phrase)) }
+  }
+
+  phrases.keys()
+}
+
+test "each line begins as its warning, and no slot has the same words twice" {
+  for warning in every_warning() {
+    form = form_of(warning)
+    expect phrase.sentence(form.choices.map(choices => choices[0].phrase)) == warning.text()
+    for choices in form.choices {
+      expect Set.of(choices.map(choice => choice.phrase.words)).size == choices.size
+    }
+  }
+}
+
+// Words whose syllables `syllables_in` can't tell from their spelling.
+const irregular: List<(Text, Int)> = [
+  ("antique", 2),
+  ("doesn't", 2),
+  ("every", 2),
+  ("fanciest", 3),
+  ("going", 2),
+  ("grateful", 2),
+  ("haven't", 2),
+  ("hundred", 2),
+  ("praying", 2),
+  ("rhythm", 2),
+  ("rhythm's", 2),
+  ("technique", 2),
+  ("trying", 2),
+  ("safely", 2),
+]
+
+// Counts the runs of vowels, apart from a silent final e.
+fn syllables_in(word: Str) -> Int {
+  if irregular.first_where(((listed, _)) => listed == word) is some((_, count)) { return count }
+
+  letters = word.cut('\'').0
+  is_vowel = List.filled_by(letters.size, i => "aeiouy".has(letters[i]))
+  runs = is_vowel.chunks_by(vowel => vowel).count(run => run[0])
+  stem = letters.trim_suffix("s").trim_suffix("d")
+  is_sounded = ["ble", "tle", "dle", "kle", "cle", "ee", "ue", "oe", "ie"].any(
+    end => stem.ends_with(end)
+  ) or ["ted", "ded", "ses", "ges", "ches"].any(end => letters.ends_with(end))
+  if runs > 1 and stem.ends_with("e") and not is_sounded { runs - 1 } else { runs }
+}
+
+fn stresses_by_word(phrase: Phrase) -> List<(Text, List<Bool>)> {
+  var found = List<(Text, List<Bool>)>(), at = 0
+  for word in phrase.words {
+    count = syllables_in(word)
+    found.push((word, phrase.stresses[at..at + count].list()))
+    at += count
+  }
+
+  found
+}
+
+test "every phrase is marked with as many syllables as it's spelled with" {
+  miscounted = every_phrase().filter(p => p.words.sum(w => syllables_in(w)) != p.stresses.size)
+  expect miscounted.map(phrase => phrase.text) == []
+}
+
+test "a word takes its beat on the same syllable everywhere, and a little word takes none" {
+  var beats = Map<Text, List<Bool>>()
+  for phrase in every_phrase() {
+    for (word, stresses) in stresses_by_word(phrase) {
+      if stresses.has(true) {
+        expect (word, beats.get_or_insert(word, stresses)) == (word, stresses)
+      }
+    }
+  }
+
+  expect ["a", "an", "the", "of", "and", "for", "to", "as"].filter(word => beats.has(word)) == []
+}
+
+test "words that rhyme end a phrase with the same stresses" {
+  var endings = Map<Int, List<Bool>>()
+  for phrase in every_phrase() {
+    (word, stresses) = stresses_by_word(phrase).last() else continue
+    ending = rhyme.ending_of(word) else continue
+    if phrase.stresses.has(true) {
+      from_beat = stresses[(stresses.find(true) else 0)..].list()
+      expect (word, endings.get_or_insert(ending.sound, from_beat)) == (word, from_beat)
+    }
+  }
+}

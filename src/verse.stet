@@ -1,0 +1,97 @@
+// A couplet on the drum, the blows that change it, and what it takes to call it finished.
+import ./grammar { Choice, Form, Slot }
+import ./label { Label }
+import ./meter
+import ./phrase
+import ./rhyme
+
+// A line is a pick from each slot of its grammar, so it can't hold anything else.
+pub data Line { form: Frozen<Form>, picks: [Size; 5] = [0; 5] }
+  where every slot in 0..5 { picks[slot] < form.choices[slot].size }
+
+pub fn Line.pick(self, slot: Slot) -> Size { @picks[Int(slot)] }
+
+pub fn Line.choice(self, slot: Slot) -> read Choice { @form.choices[Int(slot)][@pick(slot)] }
+
+pub fn Line.text(self) -> Text { phrase.sentence(Slot.all.map(slot => @choice(slot).phrase)) }
+
+pub fn Line.words(self) -> List<Text> { Slot.all.flat_map(slot => @choice(slot).phrase.words) }
+
+pub fn Line.last_word(self) -> Text? { @words().last().map(word => word) }
+
+pub fn Line.has_word(self, word: Text) -> Bool {
+  Slot.all.any(slot => @choice(slot).phrase.words.has(word))
+}
+
+pub fn Line.scans(self) -> Bool {
+  meter.scans(Slot.all.flat_map(slot => @choice(slot).phrase.stresses))
+}
+
+// Returns the position in `boasts` of the line's boast. A line that scans has room for only one.
+pub fn Line.boast(self) -> Size? { @choice(:front).boast else @choice(:tail).boast }
+
+// More than half of the warning's words have to survive. A boast that happens to use one of them
+// doesn't count.
+pub fn Line.is_recognizable(self) -> Bool {
+  survivors = @form.warning.count(word => {
+    @choice(:head).phrase.words.has(word) or @choice(:body).phrase.words.has(word)
+  })
+
+  survivors > @form.warning.size - survivors
+}
+
+pub type LineIndex = Int where 0 <= it <= 1
+pub data Spot { line: LineIndex, slot: Slot }
+pub data Blow { spot: Spot, pick: Size }
+
+pub type Couplet { pub readonly lines: [Line; 2] }
+
+pub fn Couplet.new(forms: [Form; 2]) -> Couplet {
+  Couplet { lines: [Line { form: Frozen.of(forms[0]) }, Line { form: Frozen.of(forms[1]) }] }
+}
+
+// The label as it's printed, before any blow.
+pub fn from_label(label: Label) -> Couplet {
+  Couplet([grammar.form_of(label.warnings[0]), grammar.form_of(label.warnings[1])])
+}
+
+pub fn Couplet.choice(self, spot: Spot) -> read Choice { @lines[spot.line].choice(spot.slot) }
+
+pub fn Couplet.rhymes(self) -> Bool {
+  @lines[0].last_word() is some(first)
+    and @lines[1].last_word() is some(second)
+    and rhyme.rhymes(first, second)
+}
+
+pub fn Couplet.is_finished(self) -> Bool {
+  @rhymes()
+    and @lines.all(line => line.scans() and line.is_recognizable() and line.boast() is not none)
+}
+
+// A blow has to come from the grammar, and has to change the words.
+pub fn Couplet.allows(self, blow: Blow) -> Bool {
+  choice = @lines[blow.spot.line].form.choices_in(blow.spot.slot).get(blow.pick) else return false
+  choice.phrase.words != @choice(blow.spot).phrase.words
+}
+
+// This is the only way to change a couplet. It returns false if the blow isn't allowed.
+pub fn Couplet.strike(edit self, blow: Blow) -> Bool {
+  claim result == (old self).allows(blow)
+  claim if not result { identical(self, old self) }
+
+  // The words change at the spot that was struck, and nowhere else.
+  claim if result {
+    @choice(blow.spot).phrase.words != (old self).choice(blow.spot).phrase.words
+  }
+
+  claim every spot: Spot {
+    if spot != blow.spot { @choice(spot) == (old self).choice(spot) }
+  }
+
+  // What stands there now is one of the choices that the grammar had for that spot.
+  claim (old @lines)[blow.spot.line].form.choices_in(blow.spot.slot).has(@choice(blow.spot))
+
+  if not @allows(blow) { return false }
+  @lines[blow.spot.line].picks[Int(blow.spot.slot)] = blow.pick
+  true
+}

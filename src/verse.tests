@@ -1,0 +1,44 @@
+import ./samples { blow_for, brief_label, finished_couplet, put, texts }
+
+test "a couplet begins as the label" {
+  couplet = from_label(brief_label())
+  expect texts(couplet) == ["Keep upright.", "Contents may settle."]
+  expect not couplet.is_finished()
+}
+
+test "five blows finish the brief's label" {
+  expect texts(finished_couplet()) == [
+    "Keep upright, my friend, when you hear me play metal.",
+    "My hammer is king, and the contents won't settle.",
+  ]
+  expect finished_couplet().is_finished()
+}
+
+test "a couplet that doesn't rhyme isn't finished" {
+  var couplet = finished_couplet()
+  put(edit couplet, 0, :tail, ", for my hammer is gold")
+  expect couplet.lines.all(line => line.scans()) and not couplet.is_finished()
+}
+
+test "a couplet that doesn't scan isn't finished" {
+  var couplet = finished_couplet()
+  put(edit couplet, 1, :body, "will not settle")
+  expect couplet.rhymes() and not couplet.is_finished()
+}
+
+test "a couplet that has lost its label isn't finished" {
+  var couplet = finished_couplet()
+  put(edit couplet, 1, :head, "the judges")
+  expect couplet.rhymes() and couplet.lines.all(line => line.scans())
+  expect not couplet.is_finished()
+
+  put(edit couplet, 1, :body, "may settle")
+  expect couplet.is_finished()
+}
+
+test "a blow that changes nothing, or isn't in the grammar, is refused" {
+  var couplet = finished_couplet()
+  expect not couplet.strike(blow_for(couplet, 1, :body, "won't settle"))
+  expect not couplet.strike(Blow { spot: Spot { line: 1, slot: :body }, pick: 999 })
+  expect texts(couplet) == texts(finished_couplet())
+}
