@@ -12,8 +12,8 @@ pub type Slot = front | head | body | aside | tail
 
 pub data Choice {
   phrase: Phrase,
-  boast: Size? = none,     // the position in `boasts` of the one that it holds
-  is_plain: Bool = false,  // a tuner who can would sooner use something else
+  boast: Size? = none,         // the position in `boasts` of the one that it holds
+  is_makeshift: Bool = false,  // a tuner who can would sooner use something else
 }
 
 // The grammar of one line. A line begins with the first choice in each slot.
@@ -65,9 +65,10 @@ table links_after(warning: WarningKind, boast: BoastKind) -> List<Text> {
 
 // What joins a boast to the warning after it.
 table links_before(warning: WarningKind, boast: BoastKind) -> List<Text> {
-  _      | :flourish => [","]
-  :order | _         => [";", ", so"]
-  _      | _         => [";", ", and"]
+  _        | :flourish => [","]
+  :order   | _         => [";", ", so"]
+  :fitting | :brag     => [";", ", but"]
+  _        | _         => [";", ", and"]
 }
 
 pub fn form_of(warning: Warning) -> Form {
@@ -75,14 +76,14 @@ pub fn form_of(warning: Warning) -> Form {
   heads = if kind == :order {
     optional(if warning.is_polite { "please" } else { "" }, lead_ins)
   } else {
-    from_label(warning.subjects + stand_in_subjects(kind))
+    from_label(warning.subjects) + makeshifts(stand_in_subjects(kind))
   }
 
   Form {
     choices: [
       with_boasts(boast => links_before(kind, boast.kind).map(link => "{boast.marked}{link}")),
       heads,
-      from_label(warning.predicates + stand_in_verbs(kind)),
+      from_label(warning.predicates) + makeshifts(stand_in_verbs(kind)),
       optional(warning.small_print, asides),
       with_boasts(boast => links_after(kind, boast.kind).map(link => "{link} {boast.marked}")),
     ],
@@ -93,19 +94,20 @@ pub fn form_of(warning: Warning) -> Form {
 
 // The choices for a slot that's never empty, of which the label prints the first.
 fn from_label(marked: [Text]) -> List<Choice> {
-  List.filled_by(marked.size, i => Choice { phrase: Phrase(marked[i]), is_plain: i == 0 })
+  List.filled_by(marked.size, i => Choice { phrase: Phrase(marked[i]), is_makeshift: i == 0 })
 }
 
 // The choices for a slot that may be empty, and where the label may have printed something.
 fn optional(printed: Str, others: [Text]) -> List<Choice> {
   var choices = List<Choice>()
-  if not printed.is_empty() {
-    choices.push(Choice { phrase: Phrase(printed), is_plain: true })
-  }
-
+  if not printed.is_empty() { choices.push(makeshift(printed)) }
   choices.push(Choice { phrase: Phrase {} })
-  choices + others.map(marked => Choice { phrase: Phrase(marked) })
+  choices + makeshifts(others)
 }
+
+fn makeshift(marked: Str) -> Choice { Choice { phrase: Phrase(marked), is_makeshift: true } }
+
+fn makeshifts(marked: [Text]) -> List<Choice> { marked.map(text => makeshift(text)) }
 
 // The choices for a slot that begins empty, and may take any boast in each of its wordings.
 fn with_boasts(wordings: fn(Boast) -> List<Text>) -> List<Choice> {

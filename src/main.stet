@@ -1,8 +1,19 @@
 // Hammer the Warning Label: two steelpan tuners beat a drum's label into verse, and you judge.
 import random
+import ./boast { Tuner }
 import ./label
+import ./plan
+import ./taste { Heard, Taste }
+import ./verse
 
 fn main() {
   var rng = random.new(Random.below(1_000_000))
-  Console.print(label.generate(edit rng).text())
+  drum = label.generate(edit rng)
+  Console.print(drum.text())
+  for tuner in Tuner.all {
+    couplet = verse.from_label(drum)
+    blows = plan.finish(couplet, Taste(tuner, couplet, Heard(), edit rng)) else panic("no verse")
+    finished = plan.after(couplet, blows) else panic("a blow isn't allowed")
+    for line in finished.lines { Console.print("{tuner.title}: {line.text()}") }
+  }
 }

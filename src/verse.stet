@@ -17,7 +17,10 @@ pub fn Line.text(self) -> Text { phrase.sentence(Slot.all.map(slot => @choice(sl
 
 pub fn Line.words(self) -> List<Text> { Slot.all.flat_map(slot => @choice(slot).phrase.words) }
 
-pub fn Line.last_word(self) -> Text? { @words().last().map(word => word) }
+pub fn Line.last_word(self) -> Text? {
+  slot = try Slot.all.last_where(slot => not @choice(slot).phrase.is_empty())
+  @choice(slot).phrase.words.last()
+}
 
 pub fn Line.has_word(self, word: Text) -> Bool {
   Slot.all.any(slot => @choice(slot).phrase.words.has(word))
@@ -46,13 +49,13 @@ pub data Blow { spot: Spot, pick: Size }
 
 pub type Couplet { pub readonly lines: [Line; 2] }
 
-pub fn Couplet.new(forms: [Form; 2]) -> Couplet {
-  Couplet { lines: [Line { form: Frozen.of(forms[0]) }, Line { form: Frozen.of(forms[1]) }] }
+pub fn Couplet.new(take first: Form, take second: Form) -> Couplet {
+  Couplet { lines: [Line { form: Frozen.of(first) }, Line { form: Frozen.of(second) }] }
 }
 
 // The label as it's printed, before any blow.
 pub fn from_label(label: Label) -> Couplet {
-  Couplet([grammar.form_of(label.warnings[0]), grammar.form_of(label.warnings[1])])
+  Couplet(grammar.form_of(label.warnings[0]), grammar.form_of(label.warnings[1]))
 }
 
 pub fn Couplet.choice(self, spot: Spot) -> read Choice { @lines[spot.line].choice(spot.slot) }

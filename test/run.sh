@@ -2,4 +2,4 @@
 # Runs the built program, $PROGRAM.
 set -eu
 
-"$PROGRAM" | grep -q '^[A-Z].*\. [A-Z].*\.$'
+"$PROGRAM" | grep -c '^\(Fitz\|Ivy\): ' | grep -qx 4

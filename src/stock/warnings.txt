@@ -37,7 +37,7 @@ fluid | *con-tents | the *con-tents | my *con-tents
 fluid | *va-pors | the *va-pors | sweet *va-pors
 fluid | *fumes | the *fumes | sweet *fumes
 fluid | *liq-uids | the *liq-uids | all *liq-uids
-fluid | *sol-vents | the *sol-vents | your *sol-vents
+fluid | *sol-vents | the *sol-vents | strong *sol-vents
 fluid | *oils | the *oils | these *oils
 
 fluid_risk motion | may *set-tle | won't *set-tle | can't *set-tle | will not *set-tle | may not *set-tle
@@ -51,12 +51,12 @@ fluid_risk wet | may *bub-ble | will *bub-ble | all *bub-ble | may well *bub-ble
 fluid_risk wet | may *spill | will *spill | must *spill | may well *spill | have to *spill
 fluid_risk wet | may *foam | will *foam | all *foam | may well *foam | start to *foam
 
-fitting | *seams | your *seams | the *seams
-fitting | *seals | your *seals | the *seals
-fitting | *lids | your *lids | the *lids
+fitting | *seams | your *seams | those *seams
+fitting | *seals | your *seals | those *seals
+fitting | *lids | your *lids | those *lids
 fitting | *drums | your *drums | cheap *drums
-fitting | *riv-ets | your *riv-ets | the *riv-ets
-fitting | *edg-es | your *edg-es | the *edg-es
+fitting | *riv-ets | your *riv-ets | those *riv-ets
+fitting | *edg-es | your *edg-es | those *edg-es
 fitting | *fit-tings | your *fit-tings | cheap *fit-tings
 
 fitting_risk damage | may *rust | will *rust | must *rust | may well *rust | start to *rust

@@ -1,0 +1,84 @@
+// Turns the couplet that a tuner is aiming for into blows, in the order that a tuner would strike.
+import ./grammar { Slot }
+import ./rhyme
+import ./search
+import ./taste { Taste }
+import ./verse { Blow, Couplet, Line, LineIndex, Spot }
+
+// Returns the couplet after these blows, or none if one of them isn't allowed.
+pub fn after(couplet: Couplet, blows: [Blow]) -> Couplet? {
+  var struck = couplet
+  for blow in blows {
+    if not struck.strike(blow) { return none }
+  }
+
+  struck
+}
+
+// Returns blows that leave the couplet finished, or none if no verse can meet the taste's demands.
+pub fn finish(couplet: Couplet, taste: Taste) -> List<Blow>? {
+  claim if result is some(blows) { after(couplet, blows) is some(end) and end.is_finished() }
+
+  target = try search.best_lines(couplet, taste)
+  blows = with_false_start(couplet, target, taste) else route(couplet, target, 0)
+  if not (after(couplet, blows) is some(end) and end.is_finished()) {
+    panic("the search proposed a verse that isn't finished")
+  }
+
+  blows
+}
+
+// The blows from a couplet to its target, which settle one line and then bring the other into
+// rhyme.
+fn route(couplet: Couplet, target: [Line; 2], first_line: LineIndex) -> List<Blow> {
+  var blows = List<Blow>()
+  for line in [first_line, 1 - first_line] {
+    for slot in Slot.all {
+      pick = target[line].pick(slot)
+      if pick != couplet.lines[line].pick(slot) {
+        blows.push(Blow { spot: Spot { line, slot }, pick })
+      }
+    }
+  }
+
+  // A line is cleared of what has to go before anything else is worked into it.
+  blows.sorted_by(blow => {
+    (
+      blow.spot.line != first_line,
+      not target[blow.spot.line].choice(blow.spot.slot).phrase.is_empty(),
+    )
+  })
+}
+
+// A tuner with a raw label grabs the first rhyme that's to hand, and knocks it out again on seeing
+// something better for the other line.
+fn with_false_start(couplet: Couplet, target: [Line; 2], taste: Taste) -> List<Blow>? {
+  if couplet.rhymes() { return none }
+  for line in 0..2 {
+    neighbor = 1 - line
+    if target[neighbor].last_word() == couplet.lines[neighbor].last_word() { continue }
+    blow = quick_rhyme(couplet, line, target, taste) else continue
+    started = after(couplet, [blow]) else continue
+    return [blow] + route(started, target, neighbor)
+  }
+
+  none
+}
+
+// The best tail for a line that rhymes with its neighbor as it stands, and isn't in the target.
+fn quick_rhyme(couplet: Couplet, line: LineIndex, target: [Line; 2], taste: Taste) -> Blow? {
+  spot = Spot { line, slot: :tail }
+  neighbor_end = try couplet.lines[1 - line].last_word()
+  var best: Blow? = none, best_merit = Int.min_value()
+  for pick, choice in couplet.lines[line].form.choices_in(:tail) {
+    end = choice.phrase.words.last() else continue
+    merit = taste.merit(spot, pick) else continue
+    is_saved_for_later = target.any(aim => aim.boast() == choice.boast)
+    if merit > best_merit and rhyme.rhymes(end, neighbor_end) and not is_saved_for_later {
+      best = Blow { spot, pick }
+      best_merit = merit
+    }
+  }
+
+  best
+}

@@ -1,0 +1,25 @@
+import random
+import ./boast { Tuner }
+import ./label { Label }
+import ./samples { brief_label, every_warning, texts }
+import ./taste { Heard }
+
+fn blows_for(label: Label, tuner: Tuner, seed: Int) -> List<Blow>? {
+  var rng = random.new(seed)
+  couplet = verse.from_label(label)
+  finish(couplet, Taste(tuner, couplet, Heard(), edit rng))
+}
+
+test "a tuner finishes a generated label" (seed: u32, tuner: Tuner) {
+  var rng = random.new(seed)
+  expect blows_for(label.generate(edit rng), tuner, seed) is not none
+}
+
+test "the same label gives many different verses" {
+  verses = List.filled_by(30, seed => {
+    blows = blows_for(brief_label(), :ivy, seed) else panic("no verse")
+    texts(after(verse.from_label(brief_label()), blows) else panic("a blow isn't allowed"))
+  })
+
+  expect Set.of(verses).size >= 25
+}

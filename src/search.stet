@@ -1,0 +1,79 @@
+// Finds the finished couplet that best suits a taste. It weighs every line that the grammar has, so
+// if it finds none, there's none to find.
+import ./boast { boasts }
+import ./grammar { Slot }
+import ./meter { Progress }
+import ./phrase { Phrase }
+import ./rhyme { Ending }
+import ./taste { Taste }
+import ./verse { Couplet, Line, LineIndex, Spot }
+
+// A line that scans, boasts, keeps its warning and ends on a word that has a rhyme.
+data Candidate { line: Line, boast: Size, ending: Ending, merit: Int }
+
+// A line whose first few slots are settled.
+data Opening { line: Line, progress: Progress, merit: Int }
+
+// Returns the candidates for a line, with the best first.
+fn candidates(couplet: Couplet, index: LineIndex, taste: Taste) -> List<Candidate> {
+  var openings: List<Opening> = [
+    Opening { line: Line { form: couplet.lines[index].form }, progress: Progress(), merit: 0 },
+  ]
+
+  for slot in Slot.all {
+    openings =
+      openings.flat_map(opening => continuations(opening, Spot { line: index, slot }, taste))
+  }
+
+  openings.filter_map(opening => as_candidate(opening)).sorted_by(candidate => -candidate.merit)
+}
+
+fn continuations(opening: Opening, spot: Spot, taste: Taste) -> List<Opening> {
+  var found = List<Opening>()
+  for pick, choice in opening.line.form.choices_in(spot.slot) {
+    if opening.progress.is_whole_line() and choice.boast is not none { continue }
+    progress = opening.progress.after(choice.phrase.stresses) else continue
+    merit = taste.merit(spot, pick) else continue
+    var line = opening.line
+    line.picks[Int(spot.slot)] = pick
+    found.push(Opening { line, progress, merit: opening.merit + merit })
+  }
+
+  found
+}
+
+fn as_candidate(opening: Opening) -> Candidate? {
+  line = opening.line
+  if not opening.progress.is_whole_line() or not line.is_recognizable() { return none }
+  Candidate {
+    line,
+    boast: try line.boast(),
+    ending: try rhyme.ending_of(try line.last_word()),
+    merit: opening.merit,
+  }
+}
+
+// Two boasts about the same hammer or the same tenor sound as if the tuner had run dry.
+fn echo_penalty(first: Candidate, second: Candidate) -> Int {
+  others = Phrase(boasts[second.boast].marked).words
+  30 * Phrase(boasts[first.boast].marked).words.count(word => word.size >= 4 and others.has(word))
+}
+
+pub fn best_lines(couplet: Couplet, taste: Taste) -> [Line; 2]? {
+  seconds_by_sound = candidates(couplet, 1, taste).group_by(second => second.ending.sound)
+  var best: [Line; 2]? = none, best_merit = Int.min_value()
+  for first in candidates(couplet, 0, taste) {
+    for second in seconds_by_sound.get(first.ending.sound) else continue {
+      if first.merit + second.merit <= best_merit { break }  // The rest are no better.
+      if not first.ending.rhymes_with(second.ending) or first.boast == second.boast { continue }
+
+      merit = first.merit + second.merit - echo_penalty(first, second)
+      if merit > best_merit {
+        best = [first.line, second.line]
+        best_merit = merit
+      }
+    }
+  }
+
+  best
+}
