@@ -3,6 +3,8 @@ import random
 import ./boast { Tuner }
 import ./label
 import ./plan
+import ./show
+import ./stroke { Stroke }
 import ./taste { Heard, Taste }
 import ./verse
 
@@ -11,9 +13,12 @@ fn main() {
   drum = label.generate(edit rng)
   Console.print(drum.text())
   for tuner in Tuner.all {
-    couplet = verse.from_label(drum)
+    var couplet = verse.from_label(drum)
     blows = plan.finish(couplet, Taste(tuner, couplet, Heard(), edit rng)) else panic("no verse")
-    finished = plan.after(couplet, blows) else panic("a blow isn't allowed")
-    for line in finished.lines { Console.print("{tuner.title}: {line.text()}") }
+    for blow in blows {
+      before = couplet
+      if not couplet.strike(blow) { panic("a blow isn't allowed") }
+      Console.print(show.blow(Stroke { tuner, spot: blow.spot, before, after: couplet }))
+    }
   }
 }

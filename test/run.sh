@@ -2,4 +2,4 @@
 # Runs the built program, $PROGRAM.
 set -eu
 
-"$PROGRAM" | grep -c '^\(Fitz\|Ivy\): ' | grep -qx 4
+"$PROGRAM" | grep -q 'That rings'

@@ -1,0 +1,45 @@
+// A blow that has landed, as the judge sees it.
+import ./boast { Tuner }
+import ./grammar { Slot }
+import ./verse { Couplet, Spot }
+
+pub data Stroke { tuner: Tuner, spot: Spot, before: Couplet, after: Couplet }
+
+pub type Move = stretch | sink | swap
+pub type Effect = finds_rhyme | knocks_out_rhyme | leaves_rhyme_alone
+
+// One run of words has given way to another, and `at` words come before it in the line.
+pub data Change { at: Size, removed: List<Text>, added: List<Text> }
+
+pub fn Change.move(self) -> Move {
+  if @removed.is_empty() { :stretch } else if @added.is_empty() { :sink } else { :swap }
+}
+
+pub fn Stroke.change(self) -> Change {
+  was = @before.choice(@spot)
+  now = @after.choice(@spot)
+  var at =
+    Slot.all[..Int(@spot.slot)].sum(slot => @after.lines[@spot.line].choice(slot).phrase.words.size)
+  var removed = was.phrase.words[..], added = now.phrase.words[..]
+
+  // Two boasts that happen to begin or end alike are still swapped whole.
+  if was.boast == now.boast {
+    shared = removed.common_prefix(added).size
+    at += shared
+    removed = removed[shared..]
+    added = added[shared..]
+    ending = removed.common_suffix(added).size
+    removed = removed[..removed.size - ending]
+    added = added[..added.size - ending]
+  }
+
+  Change { at, removed: removed.list(), added: added.list() }
+}
+
+pub fn Stroke.effect(self) -> Effect { effect_of(@before.rhymes(), @after.rhymes()) }
+
+table effect_of(rhymed_before: Bool, rhymes_now: Bool) -> Effect {
+  false | true  => :finds_rhyme
+  true  | false => :knocks_out_rhyme
+  _     | _     => :leaves_rhyme_alone
+}
