@@ -16,11 +16,12 @@ pub fn after(couplet: Couplet, blows: [Blow]) -> Couplet? {
 }
 
 // Returns blows that leave the couplet finished, or none if no verse can meet the taste's demands.
-pub fn finish(couplet: Couplet, taste: Taste) -> List<Blow>? {
+// A tuner who is reworking a couplet begins on `first_line`.
+pub fn finish(couplet: Couplet, taste: Taste, first_line: LineIndex = 0) -> List<Blow>? {
   claim if result is some(blows) { after(couplet, blows) is some(end) and end.is_finished() }
 
   target = try search.best_lines(couplet, taste)
-  blows = with_false_start(couplet, target, taste) else route(couplet, target, 0)
+  blows = with_false_start(couplet, target, taste) else route(couplet, target, first_line)
   if not (after(couplet, blows) is some(end) and end.is_finished()) {
     panic("the search proposed a verse that isn't finished")
   }

@@ -3,14 +3,20 @@
 import random
 import ./boast { Boast, Tuner, boasts }
 import ./grammar { Choice, Slot }
-import ./verse { Couplet, Line, Spot }
+import ./rhyme
+import ./stroke { Stroke }
+import ./verse { Couplet, Line, LineIndex, Spot }
 
-// How many times each of `boasts` has been aimed for tonight, so that neither tuner grows stale.
+// How many times each of `boasts` has been struck tonight, so that neither tuner grows stale.
 pub type Heard { counts: List<Int> }
 
 pub fn Heard.new() -> Heard { Heard { counts: List.filled(boasts.size, 0) } }
 
-pub fn Heard.note(edit self, boast: Size) { @counts[boast] += 1 }
+pub fn Heard.note(edit self, strokes: [Stroke]) {
+  for stroke in strokes {
+    if stroke.after.choice(stroke.spot).boast is some(at) { @counts[at] += 1 }
+  }
+}
 
 // A merit for each pick, by line and slot. It's none for a pick that the tuner may not use.
 pub type Taste { merits: List<List<List<Int?>>> }
@@ -26,13 +32,52 @@ pub fn Taste.new(tuner: Tuner, couplet: Couplet, heard: Heard, edit rng: random.
     voice_merit(tuner, boasts[at]) + rng.below(40) - 70 * heard.counts[at]
   })
 
-  Taste {
+  var taste = Taste {
     merits: couplet.lines.map(line => Slot.all.map(slot => {
       line.form.choices_in(slot)
         .map(choice => some(merit(line, slot, choice, likings) + rng.below(12)))
     })),
   }
+
+  if couplet.is_finished() { taste.respect(couplet) }
+  taste
 }
+
+// A tuner doesn't undo finished work without a reason.
+fn Taste.respect(edit self, couplet: Couplet) {
+  for index, line in couplet.lines {
+    for slot in Slot.all {
+      standing = line.choice(slot)
+      if standing.boast is none and slot is :front | :tail { continue }
+      @merits[index][Int(slot)][line.pick(slot)] = if standing.boast is none { 25 } else { 75 }
+    }
+  }
+}
+
+// Takes `amount` off the merit of a line's choices that are `unwanted`.
+fn Taste.discourage(
+  edit self,
+  couplet: Couplet,
+  line: LineIndex,
+  amount: Int,
+  unwanted: fn(Choice) -> Bool,
+) {
+  for slot in Slot.all {
+    for pick, choice in couplet.lines[line].form.choices_in(slot) {
+      if unwanted(choice) and edit @merits[line][Int(slot)][pick] is some(merit) { merit -= amount }
+    }
+  }
+}
+
+// Has the tuner look for a new boast in this line, and a new sound to end it on.
+pub fn Taste.tire_of(edit self, couplet: Couplet, line: LineIndex) {
+  boast = couplet.lines[line].boast()
+  sound = last_sound(couplet.lines[line].words())
+  @discourage(couplet, line, 1_000_000, choice => choice.boast == boast)
+  @discourage(couplet, line, 80, choice => last_sound(choice.phrase.words) == sound)
+}
+
+fn last_sound(words: [Text]) -> Int? { rhyme.ending_of(try words.last())?.sound }
 
 // A tuner borrows the rival's words only as a last resort.
 fn voice_merit(tuner: Tuner, boast: Boast) -> Int {

@@ -1,0 +1,110 @@
+// The contest: a drum, a verse from each tuner, and what the judge can do about them.
+import random
+import ./boast { Tuner }
+import ./label { Label }
+import ./plan
+import ./stroke { Stroke }
+import ./taste { Heard, Taste }
+import ./verse { Blow, Couplet, Spot }
+
+pub type Refusal = not_hammered_yet
+
+// One tuner's work on a drum.
+pub data Verse { couplet: Couplet }
+
+pub fn Verse.is_finished(self) -> Bool { @couplet.is_finished() }
+
+pub type Contest {
+  pub readonly label: Label,
+  pub readonly verses: [Verse; 2],  // Fitz's, and then Ivy's
+  pub readonly rounds: Int = 0,     // on this drum
+  pub readonly wins: [Int; 2] = [0, 0],
+  heard: Heard,
+  rng: random.Rng,
+}
+  // Whenever the judge has verses to look at, they're finished.
+  claim if @rounds > 0 { @verses[0].is_finished() and @verses[1].is_finished() }
+
+pub fn Contest.new(seed: Int) -> Contest {
+  var rng = random.new(seed)
+  first = label.generate(edit rng)
+  Contest { label: first, verses: bare_verses(first), heard: Heard(), rng }
+}
+
+fn bare_verses(label: Label) -> [Verse; 2] {
+  bare = Verse { couplet: verse.from_label(label) }
+  [bare, bare]
+}
+
+pub fn Contest.verse(self, tuner: Tuner) -> read Verse { @verses[Int(tuner)] }
+
+// Whether the verses are any more than the bare label.
+pub fn Contest.is_hammered(self) -> Bool { @rounds > 0 }
+
+pub fn Contest.drum_number(self) -> Int { @wins[0] + @wins[1] + 1 }
+
+// A tuner's verse after some blows, and those blows as they landed.
+data Work { tuner: Tuner, verse: Verse, strokes: List<Stroke> = [] }
+
+fn Work.hammer(edit self, blows: [Blow]) {
+  for blow in blows {
+    before = @verse.couplet
+    if not @verse.couplet.strike(blow) { panic("a plan has only blows that are allowed") }
+    @strokes.push(Stroke { tuner: @tuner, spot: blow.spot, before, after: @verse.couplet })
+  }
+}
+
+fn Contest.idle(self, tuner: Tuner) -> Work { Work { tuner, verse: @verse(tuner) } }
+
+// Puts both tuners' work on the drums, and returns their blows turn and turn about.
+fn Contest.accept(edit self, works: [Work; 2]) -> List<Stroke> {
+  if not (works[0].verse.is_finished() and works[1].verse.is_finished()) {
+    panic("a tuner stopped before the verse was finished")
+  }
+
+  @verses = [works[0].verse, works[1].verse]
+
+  leader = @rng.below(2)
+  var strokes = List<Stroke>()
+  for turn in 0..max(works[0].strokes.size, works[1].strokes.size) {
+    for side in [leader, 1 - leader] {
+      if works[side].strokes.get(turn) is some(stroke) { strokes.push(stroke) }
+    }
+  }
+
+  strokes
+}
+
+// In the first round each tuner beats the label into a verse. In each later one, they drop a boast
+// for a better one, on a new rhyme if they can.
+pub fn Contest.play_round(edit self) -> List<Stroke> {
+  fitz = @round_work(:fitz)
+  ivy = @round_work(:ivy)
+  strokes = @accept([fitz, ivy])
+  @rounds += 1
+  strokes
+}
+
+fn Contest.round_work(edit self, tuner: Tuner) -> Work {
+  var work = @idle(tuner)
+  couplet = work.verse.couplet
+  var taste = Taste(tuner, couplet, @heard, edit @rng)
+  line = @rng.below(2)
+  if @is_hammered() { taste.tire_of(couplet, line) }
+
+  work.hammer(plan.finish(couplet, taste, line) else panic("any label can be made into a verse"))
+  @heard.note(work.strokes)
+  work
+}
+
+// Scores the drum, and rolls in the next.
+pub fn Contest.name_winner(edit self, winner: Tuner) {
+  // Only finished verses are ever judged.
+  claim succeeds == (old @rounds > 0)
+
+  if not @is_hammered() { fail Refusal.not_hammered_yet }
+  @wins[Int(winner)] += 1
+  @rounds = 0
+  @label = label.generate(edit @rng)
+  @verses = bare_verses(@label)
+}
