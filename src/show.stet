@@ -1,7 +1,74 @@
 // Words for what happens in the yard.
 import ./boast { Tuner }
+import ./contest { Contest, Refusal }
 import ./stroke { Change, Move, Stroke }
 import ./verse { Line }
+
+pub const welcome: Text = """
+  HAMMER THE WARNING LABEL
+
+  Night in a Laventille panyard, and the two best tuners in Trinidad aren't speaking,
+  except in verse. Fitz "Thunder" Alleyne tunes basses, and can be heard from Tobago.
+  Miss Ivy Baptiste tunes tenors, and has never been known to raise her voice or miss.
+  Each drum's label goes under both their hammers. You are the judge.
+  """
+
+pub const help: Text = """
+  (Enter), or go    hammer a round: the first makes a verse, and later ones try to top it
+  fitz, or ivy      name the winner, and roll in the next drum
+  show              look at the label and the verses again
+  quit              close the yard
+  """
+
+pub const not_understood: Text = "The tuners look at each other. Type help to see what you can say."
+
+pub fn prompt(contest: Contest) -> Text {
+  if contest.is_hammered() {
+    "Judge? (fitz or ivy to name the winner, Enter for another round, help)"
+  } else {
+    "Judge? (Enter to start the hammers, help)"
+  }
+}
+
+pub fn refusal(reason: Refusal) -> Text {
+  match reason {
+    :not_hammered_yet => "Nobody has struck a blow yet. Press Enter to start the hammers."
+  }
+}
+
+// The label on the side of a drum.
+pub fn drum(contest: Contest) -> Text {
+  rows = contest.label.warnings.map(warning => warning.text().upper_ascii())
+  width = max(rows[0].size, rows[1].size)
+  hoop = "  (={"=".repeat(width + 4)}=)"
+  sides = rows.map(row => "   |  {row.pad_end(width)}  |").join("\n")
+  "Drum {contest.drum_number()} rolls in.\n\n{hoop}\n{sides}\n{hoop}"
+}
+
+// The label, and the verses if there are any yet.
+pub fn standing(contest: Contest) -> Text {
+  var rows: List<Text> = ["The label said: {contest.label.text()}"]
+  if not contest.is_hammered() { return rows[0] }
+
+  for tuner in Tuner.all {
+    rows.push("\n{tuner.title} sings:")
+    for line in contest.verse(tuner).couplet.lines { rows.push("    {line.text()}") }
+  }
+
+  rows.join("\n")
+}
+
+pub fn first_to_finish(tuner: Tuner) -> Text { "{margin(tuner)}{tuner.title} is done first." }
+
+pub fn verdict(contest: Contest, winner: Tuner) -> Text {
+  "{winner.title} takes the drum. {score(contest)}"
+}
+
+pub fn farewell(contest: Contest) -> Text { "The hammers go quiet. {score(contest)}" }
+
+fn score(contest: Contest) -> Text {
+  Tuner.all.map(tuner => "{tuner.title} {contest.wins[Int(tuner)]}").join(", ") + "."
+}
 
 // The race is easier to follow if each tuner keeps to one side of the yard.
 table margin(tuner: Tuner) -> Str {

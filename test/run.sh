@@ -1,5 +1,7 @@
 #!/bin/sh
-# Runs the built program, $PROGRAM.
+# Plays the built program, $PROGRAM.
 set -eu
 
-"$PROGRAM" | grep -q 'That rings'
+printf '\nivy\nquit\n' | "$PROGRAM" > out
+grep -q '^Ivy sings:' out
+grep -q '^The hammers go quiet. Fitz 0, Ivy 1.' out

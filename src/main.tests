@@ -1,0 +1,41 @@
+// These tests run the real main on a simulated machine.
+import server/scenarios { run_command }
+
+fn with_tool(scene: fn()) { scenarios.run(main, autostart: false, scene) }
+
+test "an evening of two drums" with scenarios {
+  with_tool(() => {
+    result = run_command("--seed 1", input: "\nivy\ngo\n\nFitz wins\nquit\nivy\n")
+    expect result.exit_code == 0 and result.stderr == ""
+    expect result.stdout.count("--- Round") == 3 and result.stdout.count("Ivy sings:") == 3
+    expect result.stdout.contains("Ivy takes the drum. Fitz 0, Ivy 1.")
+    expect result.stdout.contains("The hammers go quiet. Fitz 1, Ivy 1.")
+  })
+}
+
+test "a seed repeats an evening" with scenarios {
+  with_tool(() => {
+    first = run_command("--seed 7", input: "\n")
+    expect run_command("--seed 7", input: "\n") == first
+    expect run_command("--seed 8", input: "\n") != first
+  })
+}
+
+test "the end of the input closes the yard" with scenarios {
+  with_tool(() => {
+    result = run_command("")
+    expect result.exit_code == 0 and result.stdout.contains("The hammers go quiet.")
+  })
+}
+
+test "a judge who is misheard or too early can try again" with scenarios {
+  with_tool(() => {
+    printed = run_command("", input: "bravo\nivy\nhelp\n").stdout
+    expect printed.contains("Type help") and printed.contains("Nobody has struck a blow yet.")
+    expect printed.contains("close the yard") and printed.contains("Fitz 0, Ivy 0.")
+  })
+}
+
+test "a bad option exits with 2" with scenarios {
+  with_tool(() => { expect run_command("--seed many").exit_code == 2 })
+}
