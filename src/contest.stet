@@ -7,23 +7,30 @@ import ./stroke { Stroke }
 import ./taste { Heard, Taste }
 import ./verse { Blow, Couplet, Spot }
 
-pub type Refusal = not_hammered_yet
+pub type Refusal = not_hammered_yet | already_kept(Text) | unknown_word(Text) | cannot_keep(Text)
 
 // One tuner's work on a drum.
 pub data Verse { couplet: Couplet }
 
 pub fn Verse.is_finished(self) -> Bool { @couplet.is_finished() }
 
+pub fn Verse.has_word(self, word: Text) -> Bool { @couplet.has_word(word) }
+
 pub type Contest {
   pub readonly label: Label,
-  pub readonly verses: [Verse; 2],  // Fitz's, and then Ivy's
-  pub readonly rounds: Int = 0,     // on this drum
+  pub readonly verses: [Verse; 2],     // Fitz's, and then Ivy's
+  pub readonly rounds: Int = 0,        // on this drum
+  pub readonly kept: List<Text> = [],  // on this drum
   pub readonly wins: [Int; 2] = [0, 0],
   heard: Heard,
   rng: random.Rng,
 }
-  // Whenever the judge has verses to look at, they're finished.
-  claim if @rounds > 0 { @verses[0].is_finished() and @verses[1].is_finished() }
+  // Whenever the judge has verses to look at, they're finished, and have the kept words.
+  claim if @rounds > 0 { are_ready(@verses, @kept) }
+
+fn are_ready(verses: [Verse; 2], kept: [Text]) -> Bool {
+  verses.all(verse => verse.is_finished() and kept.all(word => verse.has_word(word)))
+}
 
 pub fn Contest.new(seed: Int) -> Contest {
   var rng = random.new(seed)
@@ -48,7 +55,7 @@ data Work { tuner: Tuner, verse: Verse, strokes: List<Stroke> = [] }
 
 fn Work.hammer(edit self, blows: [Blow]) {
   for blow in blows {
-    before = @verse.couplet
+    before = copy @verse.couplet
     if not @verse.couplet.strike(blow) { panic("a plan has only blows that are allowed") }
     @strokes.push(Stroke { tuner: @tuner, spot: blow.spot, before, after: @verse.couplet })
   }
@@ -57,12 +64,11 @@ fn Work.hammer(edit self, blows: [Blow]) {
 fn Contest.idle(self, tuner: Tuner) -> Work { Work { tuner, verse: @verse(tuner) } }
 
 // Puts both tuners' work on the drums, and returns their blows turn and turn about.
-fn Contest.accept(edit self, works: [Work; 2]) -> List<Stroke> {
-  if not (works[0].verse.is_finished() and works[1].verse.is_finished()) {
-    panic("a tuner stopped before the verse was finished")
-  }
-
-  @verses = [works[0].verse, works[1].verse]
+fn Contest.accept(edit self, works: [Work; 2], kept: List<Text>) -> List<Stroke> {
+  verses = [works[0].verse, works[1].verse]
+  if not are_ready(verses, kept) { panic("a tuner stopped before the verse was finished") }
+  @verses = verses
+  @kept = kept
 
   leader = @rng.below(2)
   var strokes = List<Stroke>()
@@ -80,7 +86,7 @@ fn Contest.accept(edit self, works: [Work; 2]) -> List<Stroke> {
 pub fn Contest.play_round(edit self) -> List<Stroke> {
   fitz = @round_work(:fitz)
   ivy = @round_work(:ivy)
-  strokes = @accept([fitz, ivy])
+  strokes = @accept([fitz, ivy], @kept)
   @rounds += 1
   strokes
 }
@@ -92,7 +98,42 @@ fn Contest.round_work(edit self, tuner: Tuner) -> Work {
   line = @rng.below(2)
   if @is_hammered() { taste.tire_of(couplet, line) }
 
-  work.hammer(plan.finish(couplet, taste, line) else panic("any label can be made into a verse"))
+  work.hammer(
+    plan.finish(couplet, taste, line) else panic("a word is kept only if some verse can hold it")
+  )
+  @heard.note(work.strokes)
+  work
+}
+
+// Has both tuners keep a word. Anyone whose verse lacks it works it in at once, or in the first
+// round.
+pub fn Contest.keep(edit self, word: Text) -> List<Stroke> {
+  claim @kept == if succeeds { old @kept + [word] } else { old @kept }
+  claim if fails { identical(@verses, old @verses) }
+
+  if @kept.has(word) { fail Refusal.already_kept(word) }
+  if not Tuner.all.any(tuner => @verse(tuner).couplet.could_use(word)) {
+    fail Refusal.unknown_word(word)
+  }
+
+  fitz = @keep_work(:fitz, word) else fail Refusal.cannot_keep(word)
+  ivy = @keep_work(:ivy, word) else fail Refusal.cannot_keep(word)
+  if @is_hammered() { return @accept([fitz, ivy], @kept + [word]) }
+
+  @verses = [fitz.verse, ivy.verse]
+  @kept.push(word)
+  []
+}
+
+fn Contest.keep_work(edit self, tuner: Tuner, word: Text) -> Work? {
+  var work = @idle(tuner)
+  work.verse.couplet.keep(word)
+  couplet = work.verse.couplet
+  if couplet.is_finished() { return work }
+
+  // Before the first round, the plan only shows that the word can be kept.
+  blows = try plan.finish(couplet, Taste(tuner, couplet, @heard, edit @rng))
+  if @is_hammered() { work.hammer(blows) }
   @heard.note(work.strokes)
   work
 }
@@ -105,6 +146,7 @@ pub fn Contest.name_winner(edit self, winner: Tuner) {
   if not @is_hammered() { fail Refusal.not_hammered_yet }
   @wins[Int(winner)] += 1
   @rounds = 0
+  @kept = []
   @label = label.generate(edit @rng)
   @verses = bare_verses(@label)
 }

@@ -1,3 +1,4 @@
+import ./phrase
 import ./samples { texts }
 
 test "a round leaves both verses finished, and the next changes them both" (seed: u32) {
@@ -40,4 +41,46 @@ test "a winner is named only after a round, and then a new drum rolls in" {
   contest.name_winner(:ivy)
   expect contest.wins == [0, 1] and contest.drum_number() == 2 and contest.label != first
   expect texts(contest.verse(:ivy).couplet).join(" ") == contest.label.text()
+}
+
+fn both_have(contest: Contest, word: Text) -> Bool {
+  contest.verses.all(verse => phrase.words_of(texts(verse.couplet).join(" ")).has(word))
+}
+
+test "a word kept before the first round lasts through later ones" (seed: u32, which: u8) {
+  var contest = Contest(seed)
+  words = phrase.words_of(contest.label.text())
+  word = words[Int(which) % words.size]
+  expect contest.keep(word).is_empty()
+  for _ in 0..2 {
+    _ = contest.play_round()
+    expect both_have(contest, word)
+  }
+}
+
+test "a word that only one tuner has is worked into the other's verse" {
+  var contest = Contest(each(0..10))
+  _ = contest.play_round()
+  words = contest.verse(:fitz).couplet.lines[0].words()
+  word = words.last_where(w => not contest.verse(:ivy).has_word(w)) else panic("the verses differ")
+  strokes = contest.keep(word)
+  expect both_have(contest, word) and strokes.all(stroke => stroke.tuner == :ivy)
+}
+
+test "a word that can't be kept is refused" {
+  var contest = Contest(1)
+  _ = contest.play_round()
+  expect contest.keep("banana") fails :unknown_word("banana")
+  _ = contest.keep("thunder")
+  expect contest.keep("thunder") fails :already_kept("thunder")
+  expect contest.keep("spoon") fails :cannot_keep("spoon")  // They'd have to rhyme.
+  expect contest.kept == ["thunder"] and both_have(contest, "thunder")
+}
+
+test "a word is kept only on its own drum" {
+  var contest = Contest(1)
+  _ = contest.keep("thunder")
+  _ = contest.play_round()
+  contest.name_winner(:fitz)
+  expect contest.kept == [] and contest.verse(:fitz).couplet.kept == []
 }

@@ -20,8 +20,11 @@ pub fn after(couplet: Couplet, blows: [Blow]) -> Couplet? {
 pub fn finish(couplet: Couplet, taste: Taste, first_line: LineIndex = 0) -> List<Blow>? {
   claim if result is some(blows) { after(couplet, blows) is some(end) and end.is_finished() }
 
-  target = try search.best_lines(couplet, taste)
-  blows = with_false_start(couplet, target, taste) else route(couplet, target, first_line)
+  target =
+    try search.best_lines(couplet, taste, lines => route(couplet, lines, first_line) is not none)
+  blows = with_false_start(couplet, target, taste)
+    else route(couplet, target, first_line)
+    else panic("the target was within reach")
   if not (after(couplet, blows) is some(end) and end.is_finished()) {
     panic("the search proposed a verse that isn't finished")
   }
@@ -29,25 +32,33 @@ pub fn finish(couplet: Couplet, taste: Taste, first_line: LineIndex = 0) -> List
   blows
 }
 
-// The blows from a couplet to its target, which settle one line and then bring the other into
-// rhyme.
-fn route(couplet: Couplet, target: [Line; 2], first_line: LineIndex) -> List<Blow> {
+// The blows from a couplet to its target. A blow that would lose a kept word waits until another
+// has worked the word in elsewhere. Returns none if two kept words are in each other's way.
+fn route(couplet: Couplet, target: [Line; 2], first_line: LineIndex) -> List<Blow>? {
+  var waiting = differences(couplet, target, first_line), struck = couplet, blows = List<Blow>()
+  while not waiting.is_empty() {
+    blow = waiting.remove(try waiting.find_where(next => struck.allows(next)))
+    _ = struck.strike(blow)
+    blows.push(blow)
+  }
+
+  blows
+}
+
+// A tuner settles one line and then brings the other into rhyme, and clears each of what has to go
+// before working anything into it.
+fn differences(couplet: Couplet, target: [Line; 2], first_line: LineIndex) -> List<Blow> {
   var blows = List<Blow>()
-  for line in [first_line, 1 - first_line] {
+  for index, line in couplet.lines {
     for slot in Slot.all {
-      pick = target[line].pick(slot)
-      if pick != couplet.lines[line].pick(slot) {
-        blows.push(Blow { spot: Spot { line, slot }, pick })
-      }
+      pick = target[index].pick(slot)
+      if pick != line.pick(slot) { blows.push(Blow { spot: Spot { line: index, slot }, pick }) }
     }
   }
 
-  // A line is cleared of what has to go before anything else is worked into it.
   blows.sorted_by(blow => {
-    (
-      blow.spot.line != first_line,
-      not target[blow.spot.line].choice(blow.spot.slot).phrase.is_empty(),
-    )
+    is_clearing = target[blow.spot.line].choice(blow.spot.slot).phrase.is_empty()
+    (blow.spot.line != first_line, not is_clearing)
   })
 }
 
@@ -60,7 +71,7 @@ fn with_false_start(couplet: Couplet, target: [Line; 2], taste: Taste) -> List<B
     if target[neighbor].last_word() == couplet.lines[neighbor].last_word() { continue }
     blow = quick_rhyme(couplet, line, target, taste) else continue
     started = after(couplet, [blow]) else continue
-    return [blow] + route(started, target, neighbor)
+    return [blow] + (route(started, target, neighbor) else continue)
   }
 
   none

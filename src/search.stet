@@ -9,7 +9,13 @@ import ./taste { Taste }
 import ./verse { Couplet, Line, LineIndex, Spot }
 
 // A line that scans, boasts, keeps its warning and ends on a word that has a rhyme.
-data Candidate { line: Line, boast: Size, ending: Ending, merit: Int }
+data Candidate {
+  line: Line,
+  boast: Size,
+  ending: Ending,
+  merit: Int,
+  lacks: List<Text>,  // the kept words that it leaves to the other line
+}
 
 // A line whose first few slots are settled.
 data Opening { line: Line, progress: Progress, merit: Int }
@@ -25,7 +31,9 @@ fn candidates(couplet: Couplet, index: LineIndex, taste: Taste) -> List<Candidat
       openings.flat_map(opening => continuations(opening, Spot { line: index, slot }, taste))
   }
 
-  openings.filter_map(opening => as_candidate(opening)).sorted_by(candidate => -candidate.merit)
+  openings
+    .filter_map(opening => as_candidate(opening, couplet.kept))
+    .sorted_by(candidate => -candidate.merit)
 }
 
 fn continuations(opening: Opening, spot: Spot, taste: Taste) -> List<Opening> {
@@ -42,7 +50,7 @@ fn continuations(opening: Opening, spot: Spot, taste: Taste) -> List<Opening> {
   found
 }
 
-fn as_candidate(opening: Opening) -> Candidate? {
+fn as_candidate(opening: Opening, kept: [Text]) -> Candidate? {
   line = opening.line
   if not opening.progress.is_whole_line() or not line.is_recognizable() { return none }
   Candidate {
@@ -50,6 +58,7 @@ fn as_candidate(opening: Opening) -> Candidate? {
     boast: try line.boast(),
     ending: try rhyme.ending_of(try line.last_word()),
     merit: opening.merit,
+    lacks: kept.filter(word => not line.has_word(word)),
   }
 }
 
@@ -59,16 +68,17 @@ fn echo_penalty(first: Candidate, second: Candidate) -> Int {
   30 * Phrase(boasts[first.boast].marked).words.count(word => word.size >= 4 and others.has(word))
 }
 
-pub fn best_lines(couplet: Couplet, taste: Taste) -> [Line; 2]? {
+pub fn best_lines(couplet: Couplet, taste: Taste, can_reach: fn([Line; 2]) -> Bool) -> [Line; 2]? {
   seconds_by_sound = candidates(couplet, 1, taste).group_by(second => second.ending.sound)
   var best: [Line; 2]? = none, best_merit = Int.min_value()
   for first in candidates(couplet, 0, taste) {
     for second in seconds_by_sound.get(first.ending.sound) else continue {
       if first.merit + second.merit <= best_merit { break }  // The rest are no better.
       if not first.ending.rhymes_with(second.ending) or first.boast == second.boast { continue }
+      if first.lacks.any(word => second.lacks.has(word)) { continue }
 
       merit = first.merit + second.merit - echo_penalty(first, second)
-      if merit > best_merit {
+      if merit > best_merit and can_reach([first.line, second.line]) {
         best = [first.line, second.line]
         best_merit = merit
       }

@@ -13,6 +13,10 @@ test "any two warnings make a couplet" {
     found = candidates(couplet, 0, Taste(:fitz, couplet, Heard(), edit rng))
     ends = found.filter_map(candidate => candidate.line.last_word())
     expect (warning.text(), ends.has("king") and ends.has("sing")) == (warning.text(), true)
+
+    // The judge may keep any word of the label, so each has to fit in some line.
+    lost = phrase.words_of(warning.text()).filter(word => not found.any(c => c.line.has_word(word)))
+    expect (warning.text(), lost) == (warning.text(), [])
   }
 }
 

@@ -1,4 +1,5 @@
 // Words for what happens in the yard.
+import printf
 import ./boast { Tuner }
 import ./contest { Contest, Refusal }
 import ./stroke { Change, Move, Stroke }
@@ -15,6 +16,7 @@ pub const welcome: Text = """
 
 pub const help: Text = """
   (Enter), or go    hammer a round: the first makes a verse, and later ones try to top it
+  keep WORD         both must keep a word from the label or a verse, or try any you like
   fitz, or ivy      name the winner, and roll in the next drum
   show              look at the label and the verses again
   quit              close the yard
@@ -24,17 +26,30 @@ pub const not_understood: Text = "The tuners look at each other. Type help to se
 
 pub fn prompt(contest: Contest) -> Text {
   if contest.is_hammered() {
-    "Judge? (fitz or ivy to name the winner, Enter for another round, help)"
+    "Judge? (fitz or ivy wins | keep WORD | Enter for another round | help)"
   } else {
-    "Judge? (Enter to start the hammers, help)"
+    "Judge? (Enter to start the hammers | keep WORD | help)"
   }
 }
 
-pub fn refusal(reason: Refusal) -> Text {
+pub fn refusal(contest: Contest, reason: Refusal) -> Text {
   match reason {
     :not_hammered_yet => "Nobody has struck a blow yet. Press Enter to start the hammers."
+    :already_kept(word) => "They're already keeping {quoted(word)}."
+    :unknown_word(word) =>
+      "Neither has a dent for {quoted(word)}. Try a word from the label or a verse."
+    :cannot_keep(word) if contest.kept.is_empty() =>
+      "They can't both make {quoted(word)} fit this label."
+    :cannot_keep(word) => "They can't both fit {quoted(word)} in beside {kept_words(contest)}."
   }
 }
+
+// The word may be anything that the judge typed.
+fn quoted(word: Str) -> Text { "\"{printf.replace_control_chars(word)}\"" }
+
+fn kept_words(contest: Contest) -> Text { contest.kept.map(word => quoted(word)).join(", ") }
+
+pub fn keeping(word: Str) -> Text { "You chalk {quoted(word)} on both drums. It has to stay." }
 
 // The label on the side of a drum.
 pub fn drum(contest: Contest) -> Text {
@@ -48,7 +63,8 @@ pub fn drum(contest: Contest) -> Text {
 // The label, and the verses if there are any yet.
 pub fn standing(contest: Contest) -> Text {
   var rows: List<Text> = ["The label said: {contest.label.text()}"]
-  if not contest.is_hammered() { return rows[0] }
+  if not contest.kept.is_empty() { rows.push("Both must keep: {kept_words(contest)}") }
+  if not contest.is_hammered() { return rows.join("\n") }
 
   for tuner in Tuner.all {
     rows.push("\n{tuner.title} sings:")

@@ -39,7 +39,7 @@ pub fn Taste.new(tuner: Tuner, couplet: Couplet, heard: Heard, edit rng: random.
     })),
   }
 
-  if couplet.is_finished() { taste.respect(couplet) }
+  if couplet.lines.all(line => line.boast() is not none) { taste.respect(couplet) }
   taste
 }
 

@@ -47,7 +47,16 @@ pub type LineIndex = Int where 0 <= it <= 1
 pub data Spot { line: LineIndex, slot: Slot }
 pub data Blow { spot: Spot, pick: Size }
 
-pub type Couplet { pub readonly lines: [Line; 2] }
+pub type Couplet {
+  pub readonly lines: [Line; 2],
+  pub readonly kept: List<Text> = [],  // words that the judge wants in it
+}
+  // Once a kept word is in the couplet, it stays there.
+  claim every method {
+    every word in old @kept {
+      @kept.has(word) and (@has_word(word) or not (old self).has_word(word))
+    }
+  }
 
 pub fn Couplet.new(take first: Form, take second: Form) -> Couplet {
   Couplet { lines: [Line { form: Frozen.of(first) }, Line { form: Frozen.of(second) }] }
@@ -60,6 +69,25 @@ pub fn from_label(label: Label) -> Couplet {
 
 pub fn Couplet.choice(self, spot: Spot) -> read Choice { @lines[spot.line].choice(spot.slot) }
 
+pub fn Couplet.has_word(self, word: Text) -> Bool { has_word(@lines, word) }
+
+fn has_word(lines: [Line; 2], word: Text) -> Bool {
+  lines[0].has_word(word) or lines[1].has_word(word)
+}
+
+// Whether the word is anywhere in the couplet's grammar.
+pub fn Couplet.could_use(self, word: Text) -> Bool {
+  @lines.any(
+    line => line.form.choices.any(slot => slot.any(choice => choice.phrase.words.has(word)))
+  )
+}
+
+pub fn Couplet.keep(edit self, word: Text) {
+  claim @kept.has(word)
+
+  @kept.push_unique(word)
+}
+
 pub fn Couplet.rhymes(self) -> Bool {
   @lines[0].last_word() is some(first)
     and @lines[1].last_word() is some(second)
@@ -69,12 +97,17 @@ pub fn Couplet.rhymes(self) -> Bool {
 pub fn Couplet.is_finished(self) -> Bool {
   @rhymes()
     and @lines.all(line => line.scans() and line.is_recognizable() and line.boast() is not none)
+    and @kept.all(word => @has_word(word))
 }
 
-// A blow has to come from the grammar, and has to change the words.
+// A blow has to come from the grammar, has to change the words, and mustn't lose a kept one.
 pub fn Couplet.allows(self, blow: Blow) -> Bool {
   choice = @lines[blow.spot.line].form.choices_in(blow.spot.slot).get(blow.pick) else return false
-  choice.phrase.words != @choice(blow.spot).phrase.words
+  if choice.phrase.words == @choice(blow.spot).phrase.words { return false }
+
+  var struck = @lines
+  struck[blow.spot.line].picks[Int(blow.spot.slot)] = blow.pick
+  @kept.all(word => has_word(struck, word) or not @has_word(word))
 }
 
 // This is the only way to change a couplet. It returns false if the blow isn't allowed.

@@ -42,3 +42,22 @@ test "a blow that changes nothing, or isn't in the grammar, is refused" {
   expect not couplet.strike(Blow { spot: Spot { line: 1, slot: :body }, pick: 999 })
   expect texts(couplet) == texts(finished_couplet())
 }
+
+test "a couplet isn't finished without its kept word" {
+  var couplet = finished_couplet()
+  couplet.keep("hammer")
+  expect couplet.is_finished()
+
+  couplet.keep("thunder")
+  expect not couplet.is_finished()
+}
+
+test "a kept word can be struck out of one place only when it stands in another" {
+  var couplet = finished_couplet()
+  couplet.keep("hammer")
+  sinking = blow_for(couplet, 1, :front, "")
+  expect not couplet.strike(sinking)
+
+  put(edit couplet, 0, :tail, "when I pick up my hammer")
+  expect couplet.strike(sinking)
+}

@@ -18,7 +18,7 @@ pub fn Yard.close(edit self) -> List<Text> {
 
 pub fn Yard.hear(edit self, line: Str) -> List<Text> {
   order = command.parse(line) else return [show.not_understood, show.prompt(@contest)]
-  var passages = @obey(order) catch refusal { [show.refusal(refusal)] }
+  var passages = @obey(order) catch refusal { [show.refusal(@contest, refusal)] }
   if not @is_closed { passages.push(show.prompt(@contest)) }
   passages
 }
@@ -28,6 +28,10 @@ fn Yard.obey(edit self, order: Command) -> List<Text> {
     :round => {
       strokes = @contest.play_round()
       ["--- Round {@contest.rounds} ---"] + @race(strokes)
+    }
+    :keep(word) => {
+      strokes = @contest.keep(word)
+      [show.keeping(word)] + if strokes.is_empty() { [] } else { @race(strokes) }
     }
     :winner(winner) => {
       @contest.name_winner(winner)
