@@ -1,8 +1,16 @@
 // What the judge can say.
 import ./boast { Tuner }
+import ./contest { Pointer }
 import ./phrase
 
-pub type Command = round | keep(Text) | winner(Tuner) | show | help | quit
+pub type Command =
+  | round
+  | keep(Text)
+  | whack(List<Tuner>, Pointer)
+  | winner(Tuner)
+  | show
+  | help
+  | quit
 
 // Case and punctuation don't matter, so a word can be pasted straight from a verse.
 pub fn parse(line: Str) -> Command? {
@@ -10,6 +18,7 @@ pub fn parse(line: Str) -> Command? {
   match words.map(word => word[..]) {
     [] | ["go"] => :round
     ["keep", word] => :keep(word)
+    ["whack", ..] => parse_whack(words[1..])
     ["show"] => :show
     ["help"] => :help
     ["quit"] => :quit
@@ -18,8 +27,23 @@ pub fn parse(line: Str) -> Command? {
   }
 }
 
+// With no name, the whack is for both tuners.
+fn parse_whack(words: [Text]) -> Command? {
+  named = Tuner.from_name((try words.first()).trim_suffix("'s"))
+  tuners: List<Tuner> = if named is some(tuner) { [tuner] } else { Tuner.all.list() }
+  rest = if named is none { words } else { words[1..] }
+  last = try rest.last()
+  is_numbered = rest.size == 1 or (rest.size == 2 and rest[0] == "line")
+  if is_numbered and last.to_int() is some(number) { return :whack(tuners, :line(number)) }
+  :whack(tuners, :words(rest.list()))
+}
+
 expect parse("") == :round and parse("  Go! ") == :round
 expect parse("Ivy") == :winner(:ivy) and parse("winner fitz") == :winner(:fitz)
 expect parse("Fitz wins.") == :winner(:fitz)
 expect parse("winner nobody") is none and parse("sing") is none
 expect parse("keep \"Won’t\"") == :keep("won't") and parse("keep") is none
+expect parse("whack Ivy my tenor") == :whack([:ivy], :words(["my", "tenor"]))
+expect parse("whack Fitz's line 2") == :whack([:fitz], :line(2))
+expect parse("whack 1") == :whack([:fitz, :ivy], :line(1))
+expect parse("whack") is none and parse("whack ivy") is none

@@ -7,7 +7,16 @@ import ./stroke { Stroke }
 import ./taste { Heard, Taste }
 import ./verse { Blow, Couplet, Spot }
 
-pub type Refusal = not_hammered_yet | already_kept(Text) | unknown_word(Text) | cannot_keep(Text)
+pub type Refusal =
+  | not_hammered_yet
+  | already_kept(Text)
+  | unknown_word(Text)
+  | cannot_keep(Text)
+  | no_such_spot
+  | cannot_whack(Tuner)
+
+// How the judge points at a weak spot. A line's number, from 1, stands for its boast.
+pub type Pointer = words(List<Text>) | line(Int)
 
 // One tuner's work on a drum.
 pub data Verse { couplet: Couplet }
@@ -15,6 +24,19 @@ pub data Verse { couplet: Couplet }
 pub fn Verse.is_finished(self) -> Bool { @couplet.is_finished() }
 
 pub fn Verse.has_word(self, word: Text) -> Bool { @couplet.has_word(word) }
+
+pub fn Verse.spot_at(self, pointer: Pointer) -> Spot? {
+  for index, line in @couplet.lines {
+    slot = match pointer {
+      :words(words) => line.slot_of(words)
+      :line(number) => if number == index + 1 { some(line.boast_slot()) } else { none }
+    }
+
+    if slot is some(found) { return Spot { line: index, slot: found } }
+  }
+
+  none
+}
 
 pub type Contest {
   pub readonly label: Label,
@@ -97,9 +119,10 @@ fn Contest.round_work(edit self, tuner: Tuner) -> Work {
   var taste = Taste(tuner, couplet, @heard, edit @rng)
   line = @rng.below(2)
   if @is_hammered() { taste.tire_of(couplet, line) }
+  first = Spot { line, slot: couplet.lines[line].boast_slot() }
 
   work.hammer(
-    plan.finish(couplet, taste, line) else panic("a word is kept only if some verse can hold it")
+    plan.finish(couplet, taste, first) else panic("a word is kept only if some verse can hold it")
   )
   @heard.note(work.strokes)
   work
@@ -134,6 +157,32 @@ fn Contest.keep_work(edit self, tuner: Tuner, word: Text) -> Work? {
   // Before the first round, the plan only shows that the word can be kept.
   blows = try plan.finish(couplet, Taste(tuner, couplet, @heard, edit @rng))
   if @is_hammered() { work.hammer(blows) }
+  @heard.note(work.strokes)
+  work
+}
+
+// Demands another whack at a spot, from whichever of these tuners has it.
+pub fn Contest.whack(edit self, tuners: [Tuner], pointer: Pointer) -> List<Stroke> {
+  claim @kept == old @kept
+  claim if fails { identical(@verses, old @verses) }
+
+  if not @is_hammered() { fail Refusal.not_hammered_yet }
+  var works = [@idle(:fitz), @idle(:ivy)]
+  for tuner in tuners {
+    spot = @verse(tuner).spot_at(pointer) else continue
+    works[Int(tuner)] = @whack_work(tuner, spot, pointer) else fail Refusal.cannot_whack(tuner)
+  }
+
+  if works.all(work => work.strokes.is_empty()) { fail Refusal.no_such_spot }
+  @accept(works, @kept)
+}
+
+fn Contest.whack_work(edit self, tuner: Tuner, spot: Spot, pointer: Pointer) -> Work? {
+  var work = @idle(tuner)
+  couplet = work.verse.couplet
+  var taste = Taste(tuner, couplet, @heard, edit @rng)
+  taste.reject(couplet, spot, if pointer is :words(words) { words } else { [] })
+  work.hammer(try plan.finish(couplet, taste, spot))
   @heard.note(work.strokes)
   work
 }

@@ -84,3 +84,39 @@ test "a word is kept only on its own drum" {
   contest.name_winner(:fitz)
   expect contest.kept == [] and contest.verse(:fitz).couplet.kept == []
 }
+
+test "with no word kept, any word of a verse can be whacked" (seed: u32, tuner: Tuner, which: u8) {
+  var contest = Contest(seed)
+  _ = contest.play_round()
+  before = copy contest.verse(tuner)
+  words = phrase.words_of(texts(before.couplet).join(" "))
+  pointer = Pointer.words([words[Int(which) % words.size]])
+  spot = before.spot_at(pointer) else panic("the word is in the verse")
+
+  strokes = contest.whack([tuner], pointer)
+  expect strokes[0].spot == spot and strokes.all(stroke => stroke.tuner == tuner)
+  expect contest.verse(tuner).couplet.choice(spot).phrase.words
+    != before.couplet.choice(spot).phrase.words
+}
+
+test "a whack at a line's number drops its boast, from both verses if no tuner is named" {
+  var contest = Contest(each(0..5))
+  _ = contest.play_round()
+  before = contest.verses
+  _ = contest.whack(Tuner.all, :line(2))
+  for side in 0..2 {
+    dropped = before[side].couplet.lines[1].boast()
+    expect contest.verses[side].couplet.lines.all(line => line.boast() != dropped)
+  }
+}
+
+test "a whack is refused if it's too early, points at nothing, or would lose a kept word" {
+  var contest = Contest(1)
+  expect contest.whack([:ivy], :line(1)) fails :not_hammered_yet
+
+  _ = contest.keep("spoon")  // Only one boast has it.
+  _ = contest.play_round()
+  expect contest.whack([:ivy], :line(3)) fails :no_such_spot
+  expect contest.whack([:ivy], :words(["banana"])) fails :no_such_spot
+  expect contest.whack([:ivy], :words(["spoon"])) fails :cannot_whack(:ivy)
+}

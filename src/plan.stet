@@ -5,6 +5,9 @@ import ./search
 import ./taste { Taste }
 import ./verse { Blow, Couplet, Line, LineIndex, Spot }
 
+// The small print is the first thing to go.
+const opening_spot = Spot { line: 0, slot: :aside }
+
 // Returns the couplet after these blows, or none if one of them isn't allowed.
 pub fn after(couplet: Couplet, blows: [Blow]) -> Couplet? {
   var struck = couplet
@@ -16,14 +19,13 @@ pub fn after(couplet: Couplet, blows: [Blow]) -> Couplet? {
 }
 
 // Returns blows that leave the couplet finished, or none if no verse can meet the taste's demands.
-// A tuner who is reworking a couplet begins on `first_line`.
-pub fn finish(couplet: Couplet, taste: Taste, first_line: LineIndex = 0) -> List<Blow>? {
+// A tuner who is reworking a couplet begins at `first`.
+pub fn finish(couplet: Couplet, taste: Taste, first: Spot = opening_spot) -> List<Blow>? {
   claim if result is some(blows) { after(couplet, blows) is some(end) and end.is_finished() }
 
-  target =
-    try search.best_lines(couplet, taste, lines => route(couplet, lines, first_line) is not none)
+  target = try search.best_lines(couplet, taste, lines => route(couplet, lines, first) is not none)
   blows = with_false_start(couplet, target, taste)
-    else route(couplet, target, first_line)
+    else route(couplet, target, first)
     else panic("the target was within reach")
   if not (after(couplet, blows) is some(end) and end.is_finished()) {
     panic("the search proposed a verse that isn't finished")
@@ -34,8 +36,8 @@ pub fn finish(couplet: Couplet, taste: Taste, first_line: LineIndex = 0) -> List
 
 // The blows from a couplet to its target. A blow that would lose a kept word waits until another
 // has worked the word in elsewhere. Returns none if two kept words are in each other's way.
-fn route(couplet: Couplet, target: [Line; 2], first_line: LineIndex) -> List<Blow>? {
-  var waiting = differences(couplet, target, first_line), struck = couplet, blows = List<Blow>()
+fn route(couplet: Couplet, target: [Line; 2], first: Spot) -> List<Blow>? {
+  var waiting = differences(couplet, target, first), struck = couplet, blows = List<Blow>()
   while not waiting.is_empty() {
     blow = waiting.remove(try waiting.find_where(next => struck.allows(next)))
     _ = struck.strike(blow)
@@ -47,7 +49,7 @@ fn route(couplet: Couplet, target: [Line; 2], first_line: LineIndex) -> List<Blo
 
 // A tuner settles one line and then brings the other into rhyme, and clears each of what has to go
 // before working anything into it.
-fn differences(couplet: Couplet, target: [Line; 2], first_line: LineIndex) -> List<Blow> {
+fn differences(couplet: Couplet, target: [Line; 2], first: Spot) -> List<Blow> {
   var blows = List<Blow>()
   for index, line in couplet.lines {
     for slot in Slot.all {
@@ -58,7 +60,7 @@ fn differences(couplet: Couplet, target: [Line; 2], first_line: LineIndex) -> Li
 
   blows.sorted_by(blow => {
     is_clearing = target[blow.spot.line].choice(blow.spot.slot).phrase.is_empty()
-    (blow.spot.line != first_line, not is_clearing)
+    (blow.spot != first, blow.spot.line != first.line, not is_clearing)
   })
 }
 
@@ -71,7 +73,7 @@ fn with_false_start(couplet: Couplet, target: [Line; 2], taste: Taste) -> List<B
     if target[neighbor].last_word() == couplet.lines[neighbor].last_word() { continue }
     blow = quick_rhyme(couplet, line, target, taste) else continue
     started = after(couplet, [blow]) else continue
-    return [blow] + (route(started, target, neighbor) else continue)
+    return [blow] + (route(started, target, Spot { line: neighbor, slot: :aside }) else continue)
   }
 
   none

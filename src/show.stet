@@ -17,6 +17,8 @@ pub const welcome: Text = """
 pub const help: Text = """
   (Enter), or go    hammer a round: the first makes a verse, and later ones try to top it
   keep WORD         both must keep a word from the label or a verse, or try any you like
+  whack NAME WORDS  point at weak words in a verse, as in: whack ivy my tenor
+                    a line's number points at its boast, and with no name, both take a whack
   fitz, or ivy      name the winner, and roll in the next drum
   show              look at the label and the verses again
   quit              close the yard
@@ -26,7 +28,7 @@ pub const not_understood: Text = "The tuners look at each other. Type help to se
 
 pub fn prompt(contest: Contest) -> Text {
   if contest.is_hammered() {
-    "Judge? (fitz or ivy wins | keep WORD | Enter for another round | help)"
+    "Judge? (fitz or ivy wins | keep WORD | whack NAME WORDS | Enter for a round | help)"
   } else {
     "Judge? (Enter to start the hammers | keep WORD | help)"
   }
@@ -35,6 +37,10 @@ pub fn prompt(contest: Contest) -> Text {
 pub fn refusal(contest: Contest, reason: Refusal) -> Text {
   match reason {
     :not_hammered_yet => "Nobody has struck a blow yet. Press Enter to start the hammers."
+    :no_such_spot =>
+      "There's no such spot. Point at words as they stand in a verse, or a line's number."
+    :cannot_whack(tuner) =>
+      "{tuner.title} sounds that spot, but nothing else will fit there without spoiling the verse."
     :already_kept(word) => "They're already keeping {quoted(word)}."
     :unknown_word(word) =>
       "Neither has a dent for {quoted(word)}. Try a word from the label or a verse."

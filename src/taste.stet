@@ -77,6 +77,22 @@ pub fn Taste.tire_of(edit self, couplet: Couplet, line: LineIndex) {
   @discourage(couplet, line, 80, choice => last_sound(choice.phrase.words) == sound)
 }
 
+// Rules out what stands at a spot. If it's a boast, it can't come back with another link or in
+// another slot. The tuner also steers clear of the words that the judge pointed at.
+pub fn Taste.reject(edit self, couplet: Couplet, spot: Spot, words: [Text]) {
+  @merits[spot.line][Int(spot.slot)][couplet.lines[spot.line].pick(spot.slot)] = none
+  @discourage(couplet, spot.line, 100, choice => words.any(word => choice.phrase.words.has(word)))
+
+  boast = couplet.choice(spot).boast else return
+  for index, line in couplet.lines {
+    for slot in Slot.all {
+      for pick, choice in line.form.choices_in(slot) {
+        if choice.boast == boast { @merits[index][Int(slot)][pick] = none }
+      }
+    }
+  }
+}
+
 fn last_sound(words: [Text]) -> Int? { rhyme.ending_of(try words.last())?.sound }
 
 // A tuner borrows the rival's words only as a last resort.

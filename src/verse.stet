@@ -33,6 +33,22 @@ pub fn Line.scans(self) -> Bool {
 // Returns the position in `boasts` of the line's boast. A line that scans has room for only one.
 pub fn Line.boast(self) -> Size? { @choice(:front).boast else @choice(:tail).boast }
 
+pub fn Line.boast_slot(self) -> Slot {
+  if @choice(:front).boast is none { :tail } else { :front }
+}
+
+// Returns the slot that holds these words, or the longest of them if they run across slots.
+pub fn Line.slot_of(self, wanted: [Text]) -> Slot? {
+  words = @words()
+  slots = Slot.all.flat_map(slot => @choice(slot).phrase.words.map(_ => slot))
+  longest = try wanted.find_max_by(word => word.size)
+  for start in 0..words.size {
+    if words[start..].starts_with(wanted) { return slots[start + longest] }
+  }
+
+  none
+}
+
 // More than half of the warning's words have to survive. A boast that happens to use one of them
 // doesn't count.
 pub fn Line.is_recognizable(self) -> Bool {

@@ -61,3 +61,10 @@ test "a kept word can be struck out of one place only when it stands in another"
   put(edit couplet, 0, :tail, "when I pick up my hammer")
   expect couplet.strike(sinking)
 }
+
+test "words are traced to their slot" {
+  line = finished_couplet().lines[1]
+  expect line.slot_of(["settle"]) == :body and line.slot_of(["my", "hammer"]) == :front
+  expect line.slot_of(["and", "the", "contents"]) == :head
+  expect line.slot_of(["hammer", "my"]) is none and line.slot_of([]) is none
+}

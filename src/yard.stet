@@ -33,6 +33,7 @@ fn Yard.obey(edit self, order: Command) -> List<Text> {
       strokes = @contest.keep(word)
       [show.keeping(word)] + if strokes.is_empty() { [] } else { @race(strokes) }
     }
+    :whack(tuners, pointer) => @race(@contest.whack(tuners, pointer))
     :winner(winner) => {
       @contest.name_winner(winner)
       [show.verdict(@contest, winner), show.drum(@contest)]
