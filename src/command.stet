@@ -1,7 +1,7 @@
 // What the judge can say.
 import ./boast { Tuner }
-import ./contest { Pointer }
 import ./phrase
+import ./verse { Pointer }
 
 pub type Command =
   | round

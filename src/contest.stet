@@ -5,7 +5,7 @@ import ./label { Label }
 import ./plan
 import ./stroke { Stroke }
 import ./taste { Heard, Taste }
-import ./verse { Blow, Couplet, Spot }
+import ./verse { Blow, Pointer, Spot, Verse }
 
 pub type Refusal =
   | not_hammered_yet
@@ -14,29 +14,6 @@ pub type Refusal =
   | cannot_keep(Text)
   | no_such_spot
   | cannot_whack(Tuner)
-
-// How the judge points at a weak spot. A line's number, from 1, stands for its boast.
-pub type Pointer = words(List<Text>) | line(Int)
-
-// One tuner's work on a drum.
-pub data Verse { couplet: Couplet }
-
-pub fn Verse.is_finished(self) -> Bool { @couplet.is_finished() }
-
-pub fn Verse.has_word(self, word: Text) -> Bool { @couplet.has_word(word) }
-
-pub fn Verse.spot_at(self, pointer: Pointer) -> Spot? {
-  for index, line in @couplet.lines {
-    slot = match pointer {
-      :words(words) => line.slot_of(words)
-      :line(number) => if number == index + 1 { some(line.boast_slot()) } else { none }
-    }
-
-    if slot is some(found) { return Spot { line: index, slot: found } }
-  }
-
-  none
-}
 
 pub type Contest {
   pub readonly label: Label,
@@ -61,7 +38,7 @@ pub fn Contest.new(seed: Int) -> Contest {
 }
 
 fn bare_verses(label: Label) -> [Verse; 2] {
-  bare = Verse { couplet: verse.from_label(label) }
+  bare = Verse { couplets: [verse.from_label(label)] }
   [bare, bare]
 }
 
@@ -75,11 +52,13 @@ pub fn Contest.drum_number(self) -> Int { @wins[0] + @wins[1] + 1 }
 // A tuner's verse after some blows, and those blows as they landed.
 data Work { tuner: Tuner, verse: Verse, strokes: List<Stroke> = [] }
 
-fn Work.hammer(edit self, blows: [Blow]) {
+fn Work.hammer(edit self, part: Size, blows: [Blow], edit heard: Heard) {
   for blow in blows {
-    before = copy @verse.couplet
-    if not @verse.couplet.strike(blow) { panic("a plan has only blows that are allowed") }
-    @strokes.push(Stroke { tuner: @tuner, spot: blow.spot, before, after: @verse.couplet })
+    before = copy @verse.couplets[part]
+    if not @verse.couplets[part].strike(blow) { panic("a plan has only blows that are allowed") }
+    after = copy @verse.couplets[part]
+    if after.choice(blow.spot).boast is some(boast) { heard.note(boast) }
+    @strokes.push(Stroke { tuner: @tuner, part, spot: blow.spot, before, after })
   }
 }
 
@@ -115,16 +94,20 @@ pub fn Contest.play_round(edit self) -> List<Stroke> {
 
 fn Contest.round_work(edit self, tuner: Tuner) -> Work {
   var work = @idle(tuner)
-  couplet = work.verse.couplet
-  var taste = Taste(tuner, couplet, @heard, edit @rng)
-  line = @rng.below(2)
-  if @is_hammered() { taste.tire_of(couplet, line) }
-  first = Spot { line, slot: couplet.lines[line].boast_slot() }
+  parts = if @is_hammered() { 1 } else { work.verse.couplets.size }  // An answer is made just once.
+  for part in 0..parts {
+    couplet = copy work.verse.couplets[part]
+    var taste = Taste(tuner, couplet, @heard, edit @rng), first = plan.opening_spot
+    if @is_hammered() {
+      line = @rng.below(2)
+      taste.tire_of(couplet, line)
+      first = Spot { line, slot: couplet.lines[line].boast_slot() }
+    }
 
-  work.hammer(
-    plan.finish(couplet, taste, first) else panic("a word is kept only if some verse can hold it")
-  )
-  @heard.note(work.strokes)
+    blows = plan.finish(couplet, taste, first) else panic("a word is kept only if it can be")
+    work.hammer(part, blows, edit @heard)
+  }
+
   work
 }
 
@@ -135,7 +118,7 @@ pub fn Contest.keep(edit self, word: Text) -> List<Stroke> {
   claim if fails { identical(@verses, old @verses) }
 
   if @kept.has(word) { fail Refusal.already_kept(word) }
-  if not Tuner.all.any(tuner => @verse(tuner).couplet.could_use(word)) {
+  if not @verses.any(verse => verse.couplets.any(couplet => couplet.could_use(word))) {
     fail Refusal.unknown_word(word)
   }
 
@@ -148,17 +131,27 @@ pub fn Contest.keep(edit self, word: Text) -> List<Stroke> {
   []
 }
 
+// The word stays in a couplet that has it, or else goes into the first that can take it.
 fn Contest.keep_work(edit self, tuner: Tuner, word: Text) -> Work? {
   var work = @idle(tuner)
-  work.verse.couplet.keep(word)
-  couplet = work.verse.couplet
-  if couplet.is_finished() { return work }
+  if @is_hammered()
+      and edit work.verse.couplets.first_where(c => c.has_word(word)) is some(holder) {
+    holder.keep(word)
+    return work
+  }
 
-  // Before the first round, the plan only shows that the word can be kept.
-  blows = try plan.finish(couplet, Taste(tuner, couplet, @heard, edit @rng))
-  if @is_hammered() { work.hammer(blows) }
-  @heard.note(work.strokes)
-  work
+  for part in 0..work.verse.couplets.size {
+    var couplet = copy work.verse.couplets[part]
+    couplet.keep(word)
+    blows = plan.finish(couplet, Taste(tuner, couplet, @heard, edit @rng)) else continue
+    work.verse.couplets[part] = couplet
+
+    // Before the first round, the plan only shows that the word can be kept.
+    if @is_hammered() { work.hammer(part, blows, edit @heard) }
+    return work
+  }
+
+  none
 }
 
 // Demands another whack at a spot, from whichever of these tuners has it.
@@ -169,33 +162,37 @@ pub fn Contest.whack(edit self, tuners: [Tuner], pointer: Pointer) -> List<Strok
   if not @is_hammered() { fail Refusal.not_hammered_yet }
   var works = [@idle(:fitz), @idle(:ivy)]
   for tuner in tuners {
-    spot = @verse(tuner).spot_at(pointer) else continue
-    works[Int(tuner)] = @whack_work(tuner, spot, pointer) else fail Refusal.cannot_whack(tuner)
+    (part, spot) = @verse(tuner).spot_at(pointer) else continue
+    works[Int(tuner)] =
+      @whack_work(tuner, part, spot, pointer) else fail Refusal.cannot_whack(tuner)
   }
 
   if works.all(work => work.strokes.is_empty()) { fail Refusal.no_such_spot }
   @accept(works, @kept)
 }
 
-fn Contest.whack_work(edit self, tuner: Tuner, spot: Spot, pointer: Pointer) -> Work? {
+fn Contest.whack_work(edit self, tuner: Tuner, part: Size, spot: Spot, pointer: Pointer) -> Work? {
   var work = @idle(tuner)
-  couplet = work.verse.couplet
+  couplet = work.verse.couplets[part]
   var taste = Taste(tuner, couplet, @heard, edit @rng)
   taste.reject(couplet, spot, if pointer is :words(words) { words } else { [] })
-  work.hammer(try plan.finish(couplet, taste, spot))
-  @heard.note(work.strokes)
+  work.hammer(part, try plan.finish(couplet, taste, spot), edit @heard)
   work
 }
 
-// Scores the drum, and rolls in the next.
+// Scores the drum, and rolls in the next, on which the loser will answer one of the winning boasts.
 pub fn Contest.name_winner(edit self, winner: Tuner) {
   // Only finished verses are ever judged.
   claim succeeds == (old @rounds > 0)
 
   if not @is_hammered() { fail Refusal.not_hammered_yet }
+  quoted_line = @rng.below(2)
+  winning_line = @verse(winner).couplets[0].lines[quoted_line]
+  answer = verse.answer_to(winning_line.boast() else panic("a finished line has a boast"))
   @wins[Int(winner)] += 1
   @rounds = 0
   @kept = []
   @label = label.generate(edit @rng)
   @verses = bare_verses(@label)
+  @verses[Int(winner.rival())].couplets.push(answer)
 }

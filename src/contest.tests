@@ -8,7 +8,7 @@ test "a round leaves both verses finished, and the next changes them both" (seed
   _ = contest.play_round()
   for side in 0..2 {
     expect before[side].is_finished() and contest.verses[side].is_finished()
-    expect texts(before[side].couplet) != texts(contest.verses[side].couplet)
+    expect texts(before[side].couplets[0]) != texts(contest.verses[side].couplets[0])
   }
 }
 
@@ -40,11 +40,11 @@ test "a winner is named only after a round, and then a new drum rolls in" {
   _ = contest.play_round()
   contest.name_winner(:ivy)
   expect contest.wins == [0, 1] and contest.drum_number() == 2 and contest.label != first
-  expect texts(contest.verse(:ivy).couplet).join(" ") == contest.label.text()
+  expect texts(contest.verse(:ivy).couplets[0]).join(" ") == contest.label.text()
 }
 
 fn both_have(contest: Contest, word: Text) -> Bool {
-  contest.verses.all(verse => phrase.words_of(texts(verse.couplet).join(" ")).has(word))
+  contest.verses.all(verse => phrase.words_of(texts(verse.couplets[0]).join(" ")).has(word))
 }
 
 test "a word kept before the first round lasts through later ones" (seed: u32, which: u8) {
@@ -61,7 +61,7 @@ test "a word kept before the first round lasts through later ones" (seed: u32, w
 test "a word that only one tuner has is worked into the other's verse" {
   var contest = Contest(each(0..10))
   _ = contest.play_round()
-  words = contest.verse(:fitz).couplet.lines[0].words()
+  words = contest.verse(:fitz).couplets[0].lines[0].words()
   word = words.last_where(w => not contest.verse(:ivy).has_word(w)) else panic("the verses differ")
   strokes = contest.keep(word)
   expect both_have(contest, word) and strokes.all(stroke => stroke.tuner == :ivy)
@@ -82,21 +82,21 @@ test "a word is kept only on its own drum" {
   _ = contest.keep("thunder")
   _ = contest.play_round()
   contest.name_winner(:fitz)
-  expect contest.kept == [] and contest.verse(:fitz).couplet.kept == []
+  expect contest.kept == [] and contest.verse(:fitz).couplets[0].kept == []
 }
 
 test "with no word kept, any word of a verse can be whacked" (seed: u32, tuner: Tuner, which: u8) {
   var contest = Contest(seed)
   _ = contest.play_round()
   before = copy contest.verse(tuner)
-  words = phrase.words_of(texts(before.couplet).join(" "))
+  words = phrase.words_of(texts(before.couplets[0]).join(" "))
   pointer = Pointer.words([words[Int(which) % words.size]])
-  spot = before.spot_at(pointer) else panic("the word is in the verse")
+  (_, spot) = before.spot_at(pointer) else panic("the word is in the verse")
 
   strokes = contest.whack([tuner], pointer)
   expect strokes[0].spot == spot and strokes.all(stroke => stroke.tuner == tuner)
-  expect contest.verse(tuner).couplet.choice(spot).phrase.words
-    != before.couplet.choice(spot).phrase.words
+  expect contest.verse(tuner).couplets[0].choice(spot).phrase.words
+    != before.couplets[0].choice(spot).phrase.words
 }
 
 test "a whack at a line's number drops its boast, from both verses if no tuner is named" {
@@ -105,8 +105,8 @@ test "a whack at a line's number drops its boast, from both verses if no tuner i
   before = contest.verses
   _ = contest.whack(Tuner.all, :line(2))
   for side in 0..2 {
-    dropped = before[side].couplet.lines[1].boast()
-    expect contest.verses[side].couplet.lines.all(line => line.boast() != dropped)
+    dropped = before[side].couplets[0].lines[1].boast()
+    expect contest.verses[side].couplets[0].lines.all(line => line.boast() != dropped)
   }
 }
 
@@ -119,4 +119,31 @@ test "a whack is refused if it's too early, points at nothing, or would lose a k
   expect contest.whack([:ivy], :line(3)) fails :no_such_spot
   expect contest.whack([:ivy], :words(["banana"])) fails :no_such_spot
   expect contest.whack([:ivy], :words(["spoon"])) fails :cannot_whack(:ivy)
+}
+
+test "the loser's next verse quotes the winner's, and the winner's doesn't" (
+  seed: u32,
+  winner: Tuner,
+) {
+  var contest = Contest(seed)
+  _ = contest.play_round()
+  winning = texts(contest.verse(winner).couplets[0]).join(" ").lower_ascii()
+  contest.name_winner(winner)
+  for _ in 0..2 {
+    _ = contest.play_round()
+    answering = contest.verse(winner.rival()).lines()[2].text()
+    quote = answering.split('"').get(1) else panic("there's no quote")
+    expect winning.contains(quote.trim_suffix(".").lower_ascii())
+    expect contest.verse(winner).lines().size == 2
+  }
+}
+
+test "an answer can be whacked, but the quote in it stands" {
+  var contest = Contest(2)
+  _ = contest.play_round()
+  contest.name_winner(:fitz)
+  _ = contest.play_round()
+  retort = contest.verse(:ivy).lines()[3].choice(:body).phrase.words
+  expect contest.whack([:ivy], :words(retort))[0].part == 1
+  expect contest.whack([:ivy], :line(3)) fails :cannot_whack(:ivy)
 }

@@ -19,7 +19,7 @@ pub data Choice {
 // The grammar of one line. A line begins with the first choice in each slot.
 pub data Form {
   choices: [List<Choice>; 5],
-  warning: List<Text>,  // the words that the line has to be recognized by
+  warning: List<Text>,  // the words that the line has to be recognized by, and none in an answer
   theme: Theme?,
 } where choices.all(slot => not slot.is_empty())
 
@@ -90,6 +90,60 @@ pub fn form_of(warning: Warning) -> Form {
     warning: warning.words(),
     theme: warning.theme,
   }
+}
+
+const reminders: List<Text> = [
+  "you *told the whole *pan-yard,",
+  "you *sang to the *judge,",
+  "you *said on the *last drum,",
+  "last *time you were *crow-ing,",
+  "you *crowed for the *crowd,",
+  "you *won with your *sto-ry,",
+  "I *heard you de-*clare,",
+]
+
+// For a tuner who has been told to whack the retort that was made for the occasion.
+const spare_retorts: List<Text> = [
+  "I've *heard that be-*fore",
+  "go *tell it to *some-one",
+  "that *note has gone *stale",
+  "the *judge was too *kind",
+]
+
+table links_after_retort(boast: BoastKind) -> List<Text> {
+  :brag     => [";", ", but"]
+  :jab      => [";", ", and"]
+  :flourish => []
+}
+
+// The two lines in which a loser answers one of the winner's boasts. They begin as bare steel.
+//
+//     You told the whole panyard, "My hammer is king."
+//     Then call an election; I teach steel to sing.
+pub fn answer_forms(winning_boast: Size) -> (Form, Form) {
+  winning = boasts[winning_boast]
+  nothing = Choice { phrase: Phrase {} }
+  said = Phrase(winning.marked)
+  quote = Choice {
+    phrase: Phrase { ..said, text: "\"{phrase.capitalized(said.text)}\"" },
+    boast: winning_boast,
+  }
+
+  retorts = [nothing, Choice { phrase: Phrase(winning.retort) }] + makeshifts(spare_retorts)
+  comebacks =
+    with_boasts(boast => links_after_retort(boast.kind).map(link => "{link} {boast.marked}"))
+  (
+    Form {
+      choices: [[nothing], optional("", reminders), [nothing], [nothing], [nothing, quote]],
+      warning: [],
+      theme: none,
+    },
+    Form {
+      choices: [[nothing], [nothing], retorts, [nothing], comebacks],
+      warning: [],
+      theme: none,
+    },
+  )
 }
 
 // The choices for a slot that's never empty, of which the label prints the first.

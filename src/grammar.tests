@@ -3,10 +3,17 @@
 import ./rhyme
 import ./samples { every_warning }
 
+fn add_phrases(edit phrases: Set<Phrase>, form: Form) {
+  for choices in form.choices { phrases.extend(choices.map(choice => choice.phrase)) }
+}
+
 fn every_phrase() -> List<Phrase> {
-  var phrases = Set.of(boasts.map(boast => Phrase(boast.retort)))
-  for warning in every_warning() {
-    for choices in form_of(warning).choices { phrases.extend(choices.map(choice => choice.phrase)) }
+  var phrases = Set<Phrase>()
+  for warning in every_warning() { add_phrases(edit phrases, form_of(warning)) }
+  for at in 0..boasts.size {
+    (quoting, retorting) = answer_forms(at)
+    add_phrases(edit phrases, quoting)
+    add_phrases(edit phrases, retorting)
   }
 
   phrases.keys()

@@ -6,7 +6,7 @@ import ./taste { Taste }
 import ./verse { Blow, Couplet, Line, LineIndex, Spot }
 
 // The small print is the first thing to go.
-const opening_spot = Spot { line: 0, slot: :aside }
+pub const opening_spot = Spot { line: 0, slot: :aside }
 
 // Returns the couplet after these blows, or none if one of them isn't allowed.
 pub fn after(couplet: Couplet, blows: [Blow]) -> Couplet? {

@@ -1,6 +1,7 @@
 import random
-import ./boast { Tuner }
+import ./boast { Tuner, boasts }
 import ./label { Label }
+import ./phrase { Phrase }
 import ./samples { brief_label, every_warning, texts }
 import ./taste { Heard }
 
@@ -22,4 +23,15 @@ test "the same label gives many different verses" {
   })
 
   expect Set.of(verses).size >= 25
+}
+
+test "every boast can be answered with its own retort" {
+  var rng = random.new(1)
+  unanswered = List.filled_by(boasts.size, at => at).filter(at => {
+    var answer = verse.answer_to(at)
+    for word in Phrase(boasts[at].retort).words { answer.keep(word) }
+    finish(answer, Taste(:ivy, answer, Heard(), edit rng)) is none
+  })
+
+  expect unanswered.map(at => boasts[at].marked) == []
 }

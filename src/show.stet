@@ -74,10 +74,14 @@ pub fn standing(contest: Contest) -> Text {
 
   for tuner in Tuner.all {
     rows.push("\n{tuner.title} sings:")
-    for line in contest.verse(tuner).couplet.lines { rows.push("    {line.text()}") }
+    for line in contest.verse(tuner).lines() { rows.push("    {line.text()}") }
   }
 
   rows.join("\n")
+}
+
+pub fn answering(tuner: Tuner) -> Text {
+  "{margin(tuner)}{tuner.title} hasn't forgotten the last drum, and turns to the bare steel."
 }
 
 pub fn first_to_finish(tuner: Tuner) -> Text { "{margin(tuner)}{tuner.title} is done first." }
@@ -110,8 +114,8 @@ table noise(tuner: Tuner, move: Move) -> Str {
 // Says what the blow was, and shows the couplet with the change in brackets.
 pub fn blow(stroke: Stroke) -> Text {
   change = stroke.change()
-  number = stroke.spot.line + 1
-  neighbor = 2 - stroke.spot.line
+  number = 2 * stroke.part + 1 + stroke.spot.line
+  neighbor = 2 * stroke.part + 2 - stroke.spot.line
   action = match change.move() {
     :stretch => "stretches line {number}."
     :sink => "sinks {removed_words(stroke, change)} from line {number}."
@@ -120,7 +124,8 @@ pub fn blow(stroke: Stroke) -> Text {
 
   var rows: List<Text> = ["{noise(stroke.tuner, change.move())} {stroke.tuner.title} {action}"]
   for index, line in stroke.after.lines {
-    rows.push("  " + if index == stroke.spot.line { bracketed(line, change) } else { line.text() })
+    text = if index == stroke.spot.line { bracketed(line, change) } else { line.text() }
+    if not text.is_empty() { rows.push("  {text}") }
   }
 
   match stroke.effect() {

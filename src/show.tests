@@ -5,7 +5,14 @@ import ./verse { Couplet, LineIndex }
 fn shown(before: Couplet, line: LineIndex, slot: Slot, text: Str) -> List<Text> {
   var after = before
   put(edit after, line, slot, text)
-  stroke = Stroke { tuner: :fitz, spot: blow_for(before, line, slot, text).spot, before, after }
+  stroke = Stroke {
+    tuner: :fitz,
+    part: 0,
+    spot: blow_for(before, line, slot, text).spot,
+    before,
+    after,
+  }
+
   blow(stroke).lines().map(row => "{row}")
 }
 

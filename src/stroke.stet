@@ -3,7 +3,13 @@ import ./boast { Tuner }
 import ./grammar { Slot }
 import ./verse { Couplet, Spot }
 
-pub data Stroke { tuner: Tuner, spot: Spot, before: Couplet, after: Couplet }
+pub data Stroke {
+  tuner: Tuner,
+  part: Size,  // the couplet's position in the verse
+  spot: Spot,
+  before: Couplet,
+  after: Couplet,
+}
 
 pub type Move = stretch | sink | swap
 pub type Effect = finds_rhyme | knocks_out_rhyme | leaves_rhyme_alone
@@ -35,6 +41,8 @@ pub fn Stroke.change(self) -> Change {
 
   Change { at, removed: removed.list(), added: added.list() }
 }
+
+pub fn Stroke.begins_answer(self) -> Bool { @before.lines.all(line => line.words().is_empty()) }
 
 pub fn Stroke.effect(self) -> Effect { effect_of(@before.rhymes(), @after.rhymes()) }
 

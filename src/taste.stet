@@ -4,7 +4,6 @@ import random
 import ./boast { Boast, Tuner, boasts }
 import ./grammar { Choice, Slot }
 import ./rhyme
-import ./stroke { Stroke }
 import ./verse { Couplet, Line, LineIndex, Spot }
 
 // How many times each of `boasts` has been struck tonight, so that neither tuner grows stale.
@@ -12,11 +11,7 @@ pub type Heard { counts: List<Int> }
 
 pub fn Heard.new() -> Heard { Heard { counts: List.filled(boasts.size, 0) } }
 
-pub fn Heard.note(edit self, strokes: [Stroke]) {
-  for stroke in strokes {
-    if stroke.after.choice(stroke.spot).boast is some(at) { @counts[at] += 1 }
-  }
-}
+pub fn Heard.note(edit self, boast: Size) { @counts[boast] += 1 }
 
 // A merit for each pick, by line and slot. It's none for a pick that the tuner may not use.
 pub type Taste { merits: List<List<List<Int?>>> }

@@ -1,4 +1,4 @@
-// A couplet on the drum, the blows that change it, and what it takes to call it finished.
+// The verse on a drum, the blows that change it, and what it takes to call it finished.
 import ./grammar { Choice, Form, Slot }
 import ./label { Label }
 import ./meter
@@ -56,7 +56,7 @@ pub fn Line.is_recognizable(self) -> Bool {
     @choice(:head).phrase.words.has(word) or @choice(:body).phrase.words.has(word)
   })
 
-  survivors > @form.warning.size - survivors
+  @form.warning.is_empty() or survivors > @form.warning.size - survivors
 }
 
 pub type LineIndex = Int where 0 <= it <= 1
@@ -81,6 +81,12 @@ pub fn Couplet.new(take first: Form, take second: Form) -> Couplet {
 // The label as it's printed, before any blow.
 pub fn from_label(label: Label) -> Couplet {
   Couplet(grammar.form_of(label.warnings[0]), grammar.form_of(label.warnings[1]))
+}
+
+// Two blank lines, in which a loser will answer one of the winner's boasts.
+pub fn answer_to(winning_boast: Size) -> Couplet {
+  (quoting, retorting) = grammar.answer_forms(winning_boast)
+  Couplet(quoting, retorting)
 }
 
 pub fn Couplet.choice(self, spot: Spot) -> read Choice { @lines[spot.line].choice(spot.slot) }
@@ -146,4 +152,30 @@ pub fn Couplet.strike(edit self, blow: Blow) -> Bool {
   if not @allows(blow) { return false }
   @lines[blow.spot.line].picks[Int(blow.spot.slot)] = blow.pick
   true
+}
+
+// One tuner's work on a drum: the label's couplet, and then the answer, if the last drum was lost.
+pub data Verse { couplets: List<Couplet> } where not couplets.is_empty()
+
+pub fn Verse.lines(self) -> List<Line> { @couplets.flat_map(couplet => couplet.lines.list()) }
+
+pub fn Verse.is_finished(self) -> Bool { @couplets.all(couplet => couplet.is_finished()) }
+
+pub fn Verse.has_word(self, word: Text) -> Bool { @couplets.any(couplet => couplet.has_word(word)) }
+
+// How the judge points at a weak spot. A line's number, from 1, stands for its boast.
+pub type Pointer = words(List<Text>) | line(Int)
+
+// Returns the first spot that the judge could mean, and the position of its couplet.
+pub fn Verse.spot_at(self, pointer: Pointer) -> (Size, Spot)? {
+  for index, line in @lines() {
+    slot = match pointer {
+      :words(words) => line.slot_of(words)
+      :line(number) => if number == index + 1 { some(line.boast_slot()) } else { none }
+    }
+
+    if slot is some(found) { return (index / 2, Spot { line: index % 2, slot: found }) }
+  }
+
+  none
 }

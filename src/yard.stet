@@ -47,6 +47,7 @@ fn Yard.obey(edit self, order: Command) -> List<Text> {
 fn Yard.race(self, strokes: [Stroke]) -> List<Text> {
   var passages = List<Text>()
   for at, stroke in strokes {
+    if stroke.begins_answer() { passages.push(show.answering(stroke.tuner)) }
     passages.push(show.blow(stroke))
     is_last = not strokes[at + 1..].any(later => later.tuner == stroke.tuner)
     if is_last and at + 1 < strokes.size { passages.push(show.first_to_finish(stroke.tuner)) }
