@@ -84,8 +84,6 @@ pub fn answering(tuner: Tuner) -> Text {
   "{margin(tuner)}{tuner.title} hasn't forgotten the last drum, and turns to the bare steel."
 }
 
-pub fn first_to_finish(tuner: Tuner) -> Text { "{margin(tuner)}{tuner.title} is done first." }
-
 pub fn verdict(contest: Contest, winner: Tuner) -> Text {
   "{winner.title} takes the drum. {score(contest)}"
 }
@@ -97,7 +95,7 @@ fn score(contest: Contest) -> Text {
 }
 
 // The race is easier to follow if each tuner keeps to one side of the yard.
-table margin(tuner: Tuner) -> Str {
+pub table margin(tuner: Tuner) -> Str {
   :fitz => ""
   :ivy  => "            "
 }

@@ -1,5 +1,5 @@
 // A blow that has landed, as the judge sees it.
-import ./boast { Tuner }
+import ./boast { Tuner, boasts }
 import ./grammar { Slot }
 import ./verse { Couplet, Spot }
 
@@ -43,6 +43,13 @@ pub fn Stroke.change(self) -> Change {
 }
 
 pub fn Stroke.begins_answer(self) -> Bool { @before.lines.all(line => line.words().is_empty()) }
+
+// Whether the blow works in one of the rival's own boasts, other than to quote it in an answer.
+pub fn Stroke.borrows_boast(self) -> Bool {
+  boast = @after.choice(@spot).boast else return false
+  is_quote = @part == 1 and @spot.line == 0
+  boasts[boast].voice == @tuner.rival() and not is_quote
+}
 
 pub fn Stroke.effect(self) -> Effect { effect_of(@before.rhymes(), @after.rhymes()) }
 

@@ -1,15 +1,26 @@
 // The evening in the panyard. It takes each line that the judge types, and returns what to print,
 // as passages that are set apart by blank lines.
+import random
+import ./banter { Banter, Occasion }
+import ./boast { Tuner }
 import ./command { Command }
 import ./contest { Contest }
 import ./show
 import ./stroke { Stroke }
 
-pub type Yard { contest: Contest, pub readonly is_closed: Bool = false }
+pub type Yard {
+  contest: Contest,
+  banter: Banter,
+  rng: random.Rng,  // decides who speaks up, and has no effect on the verses
+  pub readonly is_closed: Bool = false,
+}
 
-pub fn Yard.new(seed: Int) -> Yard { Yard { contest: Contest(seed) } }
+pub fn Yard.new(seed: Int) -> Yard {
+  var rng = random.stream(seed, 1)
+  Yard { contest: Contest(seed), banter: Banter(edit rng), rng }
+}
 
-pub fn Yard.open(self) -> List<Text> { [show.welcome, show.drum(@contest), show.prompt(@contest)] }
+pub fn Yard.open(edit self) -> List<Text> { [show.welcome] + @roll_in() + [show.prompt(@contest)] }
 
 pub fn Yard.close(edit self) -> List<Text> {
   @is_closed = true
@@ -27,16 +38,22 @@ fn Yard.obey(edit self, order: Command) -> List<Text> {
   match order {
     :round => {
       strokes = @contest.play_round()
-      ["--- Round {@contest.rounds} ---"] + @race(strokes)
+      idlers = Tuner.all.filter(tuner => not has_struck(strokes, tuner))
+      ["--- Round {@contest.rounds} ---"] + @remarks(idlers, :stands_pat) + @race(strokes)
     }
     :keep(word) => {
       strokes = @contest.keep(word)
-      [show.keeping(word)] + if strokes.is_empty() { [] } else { @race(strokes) }
+      opening: List<Text> = [show.keeping(word), @remark_from_either(:keep)]
+      if strokes.is_empty() { opening } else { opening + @race(strokes) }
     }
-    :whack(tuners, pointer) => @race(@contest.whack(tuners, pointer))
+    :whack(tuners, pointer) => {
+      strokes = @contest.whack(tuners, pointer)
+      @remarks(tuners.filter(tuner => has_struck(strokes, tuner)), :whacked) + @race(strokes)
+    }
     :winner(winner) => {
       @contest.name_winner(winner)
-      [show.verdict(@contest, winner), show.drum(@contest)]
+      last_words = "{@banter.remark(winner, :wins)}\n{@banter.remark(winner.rival(), :loses)}"
+      [show.verdict(@contest, winner), last_words] + @roll_in()
     }
     :show => [show.standing(@contest)]
     :help => [show.help]
@@ -44,15 +61,47 @@ fn Yard.obey(edit self, order: Command) -> List<Text> {
   }
 }
 
-fn Yard.race(self, strokes: [Stroke]) -> List<Text> {
+fn Yard.roll_in(edit self) -> List<Text> { [show.drum(@contest), @remark_from_either(:new_drum)] }
+
+fn Yard.race(edit self, strokes: [Stroke]) -> List<Text> {
   var passages = List<Text>()
   for at, stroke in strokes {
     if stroke.begins_answer() { passages.push(show.answering(stroke.tuner)) }
     passages.push(show.blow(stroke))
-    is_last = not strokes[at + 1..].any(later => later.tuner == stroke.tuner)
-    if is_last and at + 1 < strokes.size { passages.push(show.first_to_finish(stroke.tuner)) }
+    if @reaction(strokes, at) is some((speaker, occasion)) {
+      passages.push(show.margin(speaker) + @banter.remark(speaker, occasion))
+    }
   }
 
   passages.push(show.standing(@contest))
   passages
+}
+
+// Who speaks up after a blow, if anyone does.
+fn Yard.reaction(edit self, strokes: [Stroke], at: Size) -> (Tuner, Occasion)? {
+  stroke = strokes[at]
+  later = strokes[at + 1..]
+  is_worth_crowing = at >= 4 and not later.is_empty()  // A tap or two each isn't a race.
+  if is_worth_crowing and not has_struck(later, stroke.tuner) {
+    (stroke.tuner, :finishes_first)
+  } else if stroke.borrows_boast() {
+    (stroke.tuner.rival(), :rival_borrows)
+  } else if stroke.effect() == :knocks_out_rhyme and @rng.chance(0.4) {
+    (stroke.tuner.rival(), :rival_slips)
+  } else {
+    none
+  }
+}
+
+fn has_struck(strokes: [Stroke], tuner: Tuner) -> Bool {
+  strokes.any(stroke => stroke.tuner == tuner)
+}
+
+fn Yard.remarks(edit self, tuners: [Tuner], occasion: Occasion) -> List<Text> {
+  tuners.map(tuner => @banter.remark(tuner, occasion))
+}
+
+fn Yard.remark_from_either(edit self, occasion: Occasion) -> Text {
+  speaker = Tuner.all[@rng.below(2)]
+  @banter.remark(speaker, occasion)
 }
