@@ -1,5 +1,5 @@
 // These tests run the real main on a simulated machine.
-import server/scenarios { run_command }
+import server/scenarios { becomes_true, run_command, start_command }
 
 fn with_tool(scene: fn()) { scenarios.run(main, autostart: false, scene) }
 
@@ -39,4 +39,16 @@ test "a judge who is misheard or too early can try again" with scenarios {
 
 test "a bad option exits with 2" with scenarios {
   with_tool(() => { expect run_command("--seed many").exit_code == 2 })
+}
+
+test "on a terminal the blows land one at a time, unless the judge is in a hurry" with scenarios {
+  with_tool(() => {
+    paced = start_command("--seed 1", has_terminal: true)
+    fast = start_command("--seed 1 --fast", has_terminal: true)
+    paced.type_text("\n")
+    fast.type_text("\n")
+    expect becomes_true(1s, () => fast.terminal_output().contains("Ivy sings:"))
+    expect not becomes_true(5s, () => paced.terminal_output().contains("Ivy sings:"))
+    expect becomes_true(1m, () => paced.terminal_output().contains("Ivy sings:"))
+  })
 }

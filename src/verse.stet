@@ -150,6 +150,8 @@ pub fn Couplet.strike(edit self, blow: Blow) -> Bool {
   claim (old @lines)[blow.spot.line].form.choices_in(blow.spot.slot).has(@choice(blow.spot))
 
   if not @allows(blow) { return false }
+
+  // allow(slow-guard): the loop is over just five slots.
   @lines[blow.spot.line].picks[Int(blow.spot.slot)] = blow.pick
   true
 }
