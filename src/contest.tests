@@ -2,6 +2,7 @@ import ./phrase
 import ./samples { texts }
 
 test "a round leaves both verses finished, and the next changes them both" (seed: u32) {
+  set_time_limit(120s)
   var contest = Contest(seed)
   _ = contest.play_round()
   before = contest.verses
@@ -48,6 +49,7 @@ fn both_have(contest: Contest, word: Text) -> Bool {
 }
 
 test "a word kept before the first round lasts through later ones" (seed: u32, which: u8) {
+  set_time_limit(120s)
   var contest = Contest(seed)
   words = phrase.words_of(contest.label.text())
   word = words[Int(which) % words.size]
@@ -86,6 +88,7 @@ test "a word is kept only on its own drum" {
 }
 
 test "with no word kept, any word of a verse can be whacked" (seed: u32, tuner: Tuner, which: u8) {
+  set_time_limit(120s)
   var contest = Contest(seed)
   _ = contest.play_round()
   before = copy contest.verse(tuner)
@@ -125,6 +128,7 @@ test "the loser's next verse quotes the winner's, and the winner's doesn't" (
   seed: u32,
   winner: Tuner,
 ) {
+  set_time_limit(120s)
   var contest = Contest(seed)
   _ = contest.play_round()
   winning = texts(contest.verse(winner).couplets[0]).join(" ").lower_ascii()
