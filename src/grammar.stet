@@ -111,9 +111,8 @@ const spare_retorts: List<Text> = [
 ]
 
 table links_after_retort(boast: BoastKind) -> List<Text> {
-  :brag     => [";", ", but"]
-  :jab      => [";", ", and"]
-  :flourish => []
+  :brag or :jab => [";", ", and"]
+  :flourish     => []
 }
 
 // The two lines in which a loser answers one of the winner's boasts. They begin as bare steel.

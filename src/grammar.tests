@@ -40,6 +40,7 @@ const irregular: List<(Text, Int)> = [
   ("haven't", 2),
   ("hundred", 2),
   ("praying", 2),
+  ("prizes", 2),
   ("rhythm", 2),
   ("rhythm's", 2),
   ("technique", 2),

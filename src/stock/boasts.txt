@@ -77,13 +77,13 @@ fitz brag noise        | it *takes me one *whack              | it *sounds like 
 ivy  jab               | your *notes have gone *slack         | they're *tak-ing a *bow
 fitz flourish motion   | when I *roll down the *track         | your *wheel has come *off
 
-ivy  jab noise         | your *high notes all *squeak         | that's *just your own *hinge
+ivy  jab noise         | your *high notes all *squeak         | they *squeak past your *best
 ivy  brag              | it's *all in tech-*nique             | then *send off for *some
 fitz brag noise        | I *make the steel *speak             | it's *beg-ging for *mer-cy
 fitz jab damage        | your *style is an-*tique             | and *worth more than *yours
 both brag              | I *win twice a *week                 | that's *dom-i-noes, *dear
 
-fitz brag              | I *al-ways come *first               | you're *first to the *food
+fitz brag              | I *al-ways come *first               | you're *first to go *flat
 ivy  jab               | your *best is my *worst              | your *worst is well *known
 ivy  jab               | your *bow is re-*hearsed             | I *need it so *of-ten
 fitz flourish pressure | when my *bass lets it *burst         | we *swept up the *bits
@@ -102,7 +102,7 @@ ivy  brag              | I *tune with one *knuck-le           | next *time use a
 fitz jab               | your *scales make me *chuck-le       | laugh *now while you *can
 both flourish pressure | when I *make the steel *buck-le      | it's *meant to stay *round
 
-ivy  brag              | I *own the whole *scale              | you're *short on the *rent
+ivy  brag              | I *own the whole *scale              | it's *miss-ing some *notes
 fitz jab               | your *cups were on *sale             | and *still you have *none
 ivy  jab damage        | you *tune with a *nail               | I *nailed it, of *course
 fitz jab wet           | your *ten-or's a *pail               | it's *bail-ing you *out
@@ -118,7 +118,7 @@ fitz brag motion       | they're *up on their *feet           | they're *look-in
 ivy  jab               | your *crown's a re-*ceipt            | for *goods I de-*liv-ered
 both brag heat         | I'm *bring-ing the *heat             | I *brought a thick *coat
 
-fitz brag noise        | they're *chant-ing my *name          | you *owe them all *mon-ey
+fitz brag noise        | they're *chant-ing my *name          | they *want you to *stop
 ivy  jab               | your *notes sound the *same          | they're *all of them *per-fect
 ivy  jab               | you *pol-ish your *fame              | it's *worth a good *shine
 fitz brag heat         | my *rhy-thm's a *flame               | I *blew, and it's *out
@@ -194,7 +194,7 @@ fitz jab wet           | your *band's go-ing *un-der          | we're *div-ing f
 fitz flourish          | when I *pick up my *ham-mer          | you *hold the wrong *end
 ivy  jab noise         | your *cel-los all *stam-mer          | they're *speech-less with *joy
 ivy  jab               | you're *noth-ing but *glam-our       | I *wear it so *well
-fitz brag              | I *win with one *ham-mer             | you *pawned all the *rest
+fitz brag              | I *win with one *ham-mer             | you *broke all the *rest
 
 fitz brag              | I *play as I *please                 | you *please on-ly *you
 ivy  brag              | I *tune it with *ease                | it's *hard on the *hear-er
@@ -208,6 +208,7 @@ both jab motion        | your *oc-taves are *wide             | there's *room fo
 ivy  brag              | I'm *right at all *times             | you're *right now and *then
 fitz brag noise        | my *ham-mer has *rhymes              | it *beats them to *bits
 ivy  brag noise        | my *top oc-tave *chimes              | it *strikes the wrong *time
+fitz jab               | your *notes taste of *limes          | they *sweet-en the *punch
 
 fitz brag              | I *strike with-out *warn-ing         | and *most-ly you *miss
 ivy  jab               | you're *flat by the *morn-ing        | I *played all night *long
@@ -252,6 +253,13 @@ both jab               | you *tuned the wrong *rim            | it *still beat y
 
 fitz brag              | I *own ev-ery *stage                 | then *sweep it some *time
 ivy  jab damage        | your *notes show their *age          | they're *vin-tage, my *friend
+both brag              | I *fill the front *page              | your *head takes the *room
 
 ivy  brag pressure     | I *shine un-der *press-ure           | you *squeak when you're *squeezed
 fitz brag              | my *rhy-thm is *fresh-er             | it's *hard-ly half *ripe
+ivy  jab noise         | you *sound like a *thresh-er         | I'm *bring-ing in *priz-es
+both jab               | you *need a re-*fresh-er             | I'll *not be your *pu-pil
+
+both brag noise        | the *crowd will go *wild             | they *will, at the *noise
+fitz jab heat          | your *rhy-thm is *mild               | it *still made you *jump
+ivy  brag              | the *judg-es all *smiled             | they *did it from *pit-y

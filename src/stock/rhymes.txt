@@ -38,7 +38,7 @@ thunder wonder blunder under
 hammer stammer glamour grammar
 knees please ease breeze keys
 pride tide side/outside guide wide
-times chimes rhymes dimes
+times chimes rhymes limes
 warning morning
 dry cry sky try by high
 shock clock block knock
@@ -50,4 +50,5 @@ hands bands stands
 sparks marks barks larks
 rim trim hymn dim
 stage age page
-pressure fresher
+pressure fresher/refresher thresher
+wild mild smiled
