@@ -8,39 +8,39 @@ import ./verse { Line }
 pub const welcome: Text = """
   HAMMER THE WARNING LABEL
 
-  Night in a Laventille panyard, and the two best tuners in Trinidad aren't speaking,
-  except in verse. Fitz "Thunder" Alleyne tunes basses, and can be heard from Tobago.
-  Miss Ivy Baptiste tunes tenors, and has never been known to raise her voice or miss.
-  Each drum's label goes under both their hammers. You are the judge.
+  Night in a Laventille panyard. Fitz "Thunder" Alleyne tunes basses, and can be
+  heard from Tobago. Miss Ivy Baptiste tunes tenors, and has never been known to
+  raise her voice or miss. Each is the best in Trinidad, and will tell you so.
+  They both get the same label to beat into verse. You are the judge.
   """
 
 pub const help: Text = """
-  (Enter), or go    hammer a round: the first makes a verse, and later ones try to top it
-  keep WORD         both must keep a word from the label or a verse, or try any you like
-  whack NAME WORDS  point at weak words in a verse, as in: whack ivy my tenor
-                    a line's number points at its boast, and with no name, both take a whack
+  (Enter), or go    call a round: the first makes a verse, the rest top it
+  keep WORD         both must keep this word, from a verse or your own head
+  whack NAME WORDS  demand another whack there, as in: whack ivy my tenor
+  whack NAME LINE   the same for a line's boast, as in: whack fitz 2
+                    (leave out the name, and both take a whack)
   fitz, or ivy      name the winner, and roll in the next drum
   show              look at the label and the verses again
   quit              close the yard
   """
 
-pub const not_understood: Text = "The tuners look at each other. Type help to see what you can say."
+pub const not_understood: Text = "The tuners look at each other. Type help for what to say."
 
 pub fn prompt(contest: Contest) -> Text {
   if contest.is_hammered() {
-    "Judge? (fitz or ivy wins | keep WORD | whack NAME WORDS | Enter for a round | help)"
+    "Judge? (fitz | ivy | keep WORD | whack NAME WORDS | Enter: new round | help)"
   } else {
-    "Judge? (Enter to start the hammers | keep WORD | help)"
+    "Judge? (Enter: start the hammers | keep WORD | help)"
   }
 }
 
 pub fn refusal(contest: Contest, reason: Refusal) -> Text {
   match reason {
     :not_hammered_yet => "Nobody has struck a blow yet. Press Enter to start the hammers."
-    :no_such_spot =>
-      "There's no such spot. Point at words as they stand in a verse, or a line's number."
+    :no_such_spot => "No such spot. Point at words as they stand in a verse, or at a line's number."
     :cannot_whack(tuner) =>
-      "{tuner.title} sounds that spot, but nothing else will fit there without spoiling the verse."
+      "{tuner.title} sounds that spot, but anything else there would spoil the verse."
     :already_kept(word) => "They're already keeping {quoted(word)}."
     :unknown_word(word) =>
       "Neither has a dent for {quoted(word)}. Try a word from the label or a verse."
@@ -81,7 +81,7 @@ pub fn standing(contest: Contest) -> Text {
 }
 
 pub fn answering(tuner: Tuner) -> Text {
-  "{margin(tuner)}{tuner.title} hasn't forgotten the last drum, and turns to the bare steel."
+  "{margin(tuner)}{tuner.title} hasn't forgotten the last drum, and turns to bare steel."
 }
 
 pub fn verdict(contest: Contest, winner: Tuner) -> Text {
@@ -97,7 +97,7 @@ fn score(contest: Contest) -> Text {
 // The race is easier to follow if each tuner keeps to one side of the yard.
 pub table margin(tuner: Tuner) -> Str {
   :fitz => ""
-  :ivy  => "            "
+  :ivy  => "        "
 }
 
 table noise(tuner: Tuner, move: Move) -> Str {
@@ -126,10 +126,9 @@ pub fn blow(stroke: Stroke) -> Text {
     if not text.is_empty() { rows.push("  {text}") }
   }
 
+  ends = stroke.after.lines.filter_map(line => line.last_word())
   match stroke.effect() {
-    :finds_rhyme => rows.push(
-      "  ~ That rings: {stroke.after.lines.filter_map(line => line.last_word()).join(" / ")}."
-    )
+    :finds_rhyme => rows.push("  ~ That rings: {ends.join(" / ")}.")
     :knocks_out_rhyme => rows.push("  ~ That knocks line {neighbor} out of rhyme!")
     :leaves_rhyme_alone => {}
   }
