@@ -33,6 +33,7 @@ test "each line begins as its warning, and no slot has the same words twice" {
 const irregular: List<(Text, Int)> = [
   ("antique", 2),
   ("doesn't", 2),
+  ("drizzle", 2),
   ("every", 2),
   ("fanciest", 3),
   ("going", 2),

@@ -40,7 +40,7 @@ pub fn refusal(contest: Contest, reason: Refusal) -> Text {
     :not_hammered_yet => "Nobody has struck a blow yet. Press Enter to start the hammers."
     :no_such_spot => "No such spot. Point at words as they stand in a verse, or at a line's number."
     :cannot_whack(tuner) =>
-      "{tuner.title} sounds that spot, but anything else there would spoil the verse."
+      "{tuner.title} can't change that without losing the verse, a kept word or a quote."
     :already_kept(word) => "They're already keeping {quoted(word)}."
     :unknown_word(word) =>
       "Neither has a dent for {quoted(word)}. Try a word from the label or a verse."

@@ -187,6 +187,7 @@ fitz jab wet           | your *bass is a *boat                | it's *sail-ing p
 ivy  brag              | I *need just one *note               | it's *all that you've *got
 
 fitz brag noise        | my *bass is pure *thun-der           | and *nev-er a *drop
+ivy  jab noise         | you're *noth-ing but *thun-der       | and *you're on-ly *driz-zle
 ivy  jab               | your *best is a *blun-der            | it's *bet-ter than *yours
 ivy  brag              | my *ear is a *won-der                | we *won-der a *lot
 fitz jab wet           | your *band's go-ing *un-der          | we're *div-ing for *pearls
