@@ -19,3 +19,19 @@ SPEC.md is a brief, so these are our readings of it. Each could be changed.
 5. When I demand a whack, that spot changes, or I'm told why it can't and nothing changes.
 6. The loser's next verse answers the verse that won.
 7. The tuners mock only each other's workmanship and vanity.
+
+## Other rules
+- Every finished line has a boast in it, as well as its warning.
+- Words that only repeat a sound, such as "ignite" and "tonight", don't rhyme.
+- Kept words add up, can't be taken back, and last for one drum. A word is kept just as it's
+  spelled, so "pan's" doesn't keep "pan".
+- Any word in the tuners' stock may be kept, even before the first round. A tuner who lacks it works
+  it in at once, and borrows the rival's boast if need be.
+- A word is refused if the tuners can't both fit it in beside those already kept. That includes a
+  word that only an answer can use, such as "panyard".
+- A whack goes to the first place in the verse where the words stand. It may cost other phrases too,
+  where the rhyme or the meter calls for that.
+- A whack at both tuners is refused if either one who has the spot can't change it.
+- The quotation in an answer can't be whacked. Later rounds rework only the label's couplet.
+- A tuner whose kept words leave nothing to change sits the round out.
+- There are no ties, and no last drum. The evening ends at `quit`, or at the end of the input.
