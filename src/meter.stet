@@ -4,8 +4,7 @@
 
 // Whether these syllables make a whole line. Each is true if it takes a beat.
 pub fn scans(stresses: [Bool]) -> Bool {
-  claim result
-    == (has_beats_from(stresses, 0) or has_beats_from(stresses, 1) or has_beats_from(stresses, 2))
+  claim result == is_tetrameter(stresses)
 
   // A line never stumbles: between two beats there are at least two light syllables.
   claim if result {
@@ -19,6 +18,11 @@ pub fn scans(stresses: [Bool]) -> Bool {
   first = stresses.find(true) else return false
   if first > 2 or not (10 <= stresses.size - first <= 11) { return false }
   every i in first..stresses.size { stresses[i] == ((i - first) % 3 == 0) }
+}
+
+// Up to two light syllables come before the first beat.
+pub spec fn is_tetrameter(stresses: [Bool]) -> Bool {
+  has_beats_from(stresses, 0) or has_beats_from(stresses, 1) or has_beats_from(stresses, 2)
 }
 
 // There are just four beats, three syllables apart, and at most one syllable follows the last.

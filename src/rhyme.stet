@@ -28,7 +28,17 @@ pub fn Ending.rhymes_with(self, other: Ending) -> Bool {
   @sound == other.sound and @onset != other.onset
 }
 
+// Both words are in one row of the stock, and no slash joins them.
+pub spec fn is_true_rhyme(first: Str, second: Str) -> Bool {
+  endings.get(first) is some(a)
+    and endings.get(second) is some(b)
+    and a.sound == b.sound
+    and a.onset != b.onset
+}
+
 pub fn rhymes(first: Str, second: Str) -> Bool {
+  claim result == is_true_rhyme(first, second)
+
   // No tuner gets away with rhyming a word with itself.
   claim if first == second { not result }
 

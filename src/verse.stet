@@ -4,6 +4,7 @@ import ./label { Label }
 import ./meter
 import ./phrase
 import ./rhyme
+import ./rules
 
 // A line is a pick from each slot of its grammar, so it can't hold anything else.
 pub data Line { form: Frozen<Form>, picks: [Size; 5] = [0; 5] }
@@ -18,15 +19,21 @@ pub fn Line.text(self) -> Text { phrase.sentence(Slot.all.map(slot => @choice(sl
 pub fn Line.words(self) -> List<Text> { Slot.all.flat_map(slot => @choice(slot).phrase.words) }
 
 pub fn Line.last_word(self) -> Text? {
+  claim result == rules.words_in(self).last()
+
   slot = try Slot.all.last_where(slot => not @choice(slot).phrase.is_empty())
   @choice(slot).phrase.words.last()
 }
 
 pub fn Line.has_word(self, word: Text) -> Bool {
+  claim result == rules.words_in(self).has(word)
+
   Slot.all.any(slot => @choice(slot).phrase.words.has(word))
 }
 
 pub fn Line.scans(self) -> Bool {
+  claim result == meter.is_tetrameter(rules.stresses_in(self))
+
   meter.scans(Slot.all.flat_map(slot => @choice(slot).phrase.stresses))
 }
 
@@ -52,6 +59,13 @@ pub fn Line.slot_of(self, wanted: [Text]) -> Slot? {
 // More than half of the warning's words have to survive. A boast that happens to use one of them
 // doesn't count.
 pub fn Line.is_recognizable(self) -> Bool {
+  claim result == (@form.warning.is_empty() or rules.shows_warning(self, @form.warning))
+
+  // Nobody is asked to recognize a warning that has lost as many words as it has left.
+  claim if result and not @form.warning.is_empty() {
+    2 * @form.warning.count(word => not rules.words_in(self).has(word)) < @form.warning.size
+  }
+
   survivors = @form.warning.count(word => {
     @choice(:head).phrase.words.has(word) or @choice(:body).phrase.words.has(word)
   })
@@ -111,12 +125,16 @@ pub fn Couplet.keep(edit self, word: Text) {
 }
 
 pub fn Couplet.rhymes(self) -> Bool {
+  claim result == rules.ends_rhyme(self)
+
   @lines[0].last_word() is some(first)
     and @lines[1].last_word() is some(second)
     and rhyme.rhymes(first, second)
 }
 
 pub fn Couplet.is_finished(self) -> Bool {
+  claim result == rules.is_fit_to_judge(self)
+
   @rhymes()
     and @lines.all(line => line.scans() and line.is_recognizable() and line.boast() is not none)
     and @kept.all(word => @has_word(word))

@@ -68,3 +68,20 @@ test "words are traced to their slot" {
   expect line.slot_of(["and", "the", "contents"]) == :head
   expect line.slot_of(["hammer", "my"]) is none and line.slot_of([]) is none
 }
+
+// The stock has no line that keeps just half of its warning, so this one is given other warnings.
+fn is_recognizable_as(warning: Str) -> Bool {
+  line = finished_couplet().lines[1]  // My hammer is king, and the contents won't settle.
+  form = Form { choices: line.form.choices, warning: phrase.words_of(warning), theme: none }
+  Line { form: Frozen.of(form), picks: line.picks }.is_recognizable()
+}
+
+test is_recognizable_as {
+  "contents may settle"      => true
+  "the contents may settle"  => true
+  "contents settle"          => true
+  "contents spill"           => false  // Half isn't enough.
+  "contents may well settle" => false
+  "contents may spill"       => false
+  "hammer may settle"        => false  // The boast's "hammer" doesn't count.
+}
