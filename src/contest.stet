@@ -3,9 +3,10 @@ import random
 import ./boast { Tuner }
 import ./label { Label }
 import ./plan
+import ./rules
 import ./stroke { Stroke }
 import ./taste { Heard, Taste }
-import ./verse { Blow, Pointer, Spot, Verse }
+import ./verse { Blow, LineIndex, Pointer, Spot, Verse }
 
 pub type Refusal =
   | not_hammered_yet
@@ -27,8 +28,27 @@ pub type Contest {
   // Whenever the judge has verses to look at, they're finished, and have the kept words.
   claim if @rounds > 0 { are_ready(@verses, @kept) }
 
+  // Each verse begins with a couplet that's held to the warnings on this drum.
+  claim every verse in @verses { rules.is_made_from(verse.couplets[0], @label) }
+
+  // Each kept word is safe from blows in both verses, even before the first round.
+  claim every verse in @verses {
+    every word in @kept { rules.is_keeping(verse, word) }
+  }
+
 fn are_ready(verses: [Verse; 2], kept: [Text]) -> Bool {
+  claim result == every verse in verses { rules.is_ready(verse, kept) }
+
   verses.all(verse => verse.is_finished() and kept.all(word => verse.has_word(word)))
+}
+
+// The judge is never shown a line that has lost half of the warning that's printed on the drum.
+pub proof fn label_survives(contest: Contest, tuner: Tuner, at: LineIndex) {
+  require contest.is_hammered()
+
+  spec warning = contest.label.warnings[at].words()
+  spec sung = rules.words_in(contest.verse(tuner).couplets[0].lines[at])
+  claim warning.is_empty() or 2 * warning.count(word => sung.has(word)) > warning.size
 }
 
 pub fn Contest.new(seed: Int) -> Contest {
@@ -53,7 +73,11 @@ pub fn Contest.drum_number(self) -> Int { @wins[0] + @wins[1] + 1 }
 data Work { tuner: Tuner, verse: Verse, strokes: List<Stroke> = [] }
 
 fn Work.hammer(edit self, part: Size, blows: [Blow], edit heard: Heard) {
+  claim rules.is_reworking(@verse, old @verse)
+
   for blow in blows {
+    invariant rules.is_reworking(@verse, old @verse)
+
     before = copy @verse.couplets[part]
     if not @verse.couplets[part].strike(blow) { panic("a plan has only blows that are allowed") }
     after = copy @verse.couplets[part]
@@ -66,6 +90,11 @@ fn Contest.idle(self, tuner: Tuner) -> Work { Work { tuner, verse: @verse(tuner)
 
 // Puts both tuners' work on the drums, and returns their blows turn and turn about.
 fn Contest.accept(edit self, works: [Work; 2], kept: List<Text>) -> List<Stroke> {
+  proved require every side in 0..2 { rules.is_reworking(works[side].verse, @verses[side]) }
+  proved require every work in works {
+    every word in kept { rules.is_keeping(work.verse, word) }
+  }
+
   verses = [works[0].verse, works[1].verse]
   if not are_ready(verses, kept) { panic("a tuner stopped before the verse was finished") }
   @verses = verses
@@ -93,9 +122,13 @@ pub fn Contest.play_round(edit self) -> List<Stroke> {
 }
 
 fn Contest.round_work(edit self, tuner: Tuner) -> Work {
+  claim rules.is_reworking(result.verse, @verse(tuner))
+
   var work = @idle(tuner)
   parts = if @is_hammered() { 1 } else { work.verse.couplets.size }  // An answer is made just once.
   for part in 0..parts {
+    invariant rules.is_reworking(work.verse, @verse(tuner))
+
     couplet = copy work.verse.couplets[part]
     var taste = Taste(tuner, couplet, @heard, edit @rng), first = plan.opening_spot
     if @is_hammered() {
@@ -133,6 +166,10 @@ pub fn Contest.keep(edit self, word: Text) -> List<Stroke> {
 
 // The word stays in a couplet that has it, or else goes into the first that can take it.
 fn Contest.keep_work(edit self, tuner: Tuner, word: Text) -> Work? {
+  claim if result is some(work) {
+    rules.is_reworking(work.verse, @verse(tuner)) and rules.is_keeping(work.verse, word)
+  }
+
   var work = @idle(tuner)
   if @is_hammered()
       and edit work.verse.couplets.first_where(c => c.has_word(word)) is some(holder) {
@@ -162,6 +199,8 @@ pub fn Contest.whack(edit self, tuners: [Tuner], pointer: Pointer) -> List<Strok
   if not @is_hammered() { fail Refusal.not_hammered_yet }
   var works = [@idle(:fitz), @idle(:ivy)]
   for tuner in tuners {
+    invariant every side in 0..2 { rules.is_reworking(works[side].verse, @verses[side]) }
+
     (part, spot) = @verse(tuner).spot_at(pointer) else continue
     works[Int(tuner)] =
       @whack_work(tuner, part, spot, pointer) else fail Refusal.cannot_whack(tuner)
@@ -172,6 +211,8 @@ pub fn Contest.whack(edit self, tuners: [Tuner], pointer: Pointer) -> List<Strok
 }
 
 fn Contest.whack_work(edit self, tuner: Tuner, part: Size, spot: Spot, pointer: Pointer) -> Work? {
+  claim if result is some(work) { rules.is_reworking(work.verse, @verse(tuner)) }
+
   var work = @idle(tuner)
   couplet = work.verse.couplets[part]
   var taste = Taste(tuner, couplet, @heard, edit @rng)

@@ -72,6 +72,8 @@ table links_before(warning: WarningKind, boast: BoastKind) -> List<Text> {
 }
 
 pub fn form_of(warning: Warning) -> Form {
+  claim result.warning == warning.words()
+
   kind = warning.kind
   heads = if kind == :order {
     optional(if warning.is_polite { "please" } else { "" }, lead_ins)

@@ -1,3 +1,5 @@
+import ./samples { every_warning }
+
 fn label_texts(count: Int) -> List<Text> {
   var rng = random.new(1)
   List.filled_by(count, _ => generate(edit rng).text())
@@ -13,6 +15,16 @@ test "small print pads a warning out, but isn't needed to recognize it" {
   expect padded.map(warning => warning.text())
     == ["Keep upright at all times.", "Please keep upright."]
   expect padded.all(warning => warning.words() == ["keep", "upright"])
+}
+
+// The proofs about the label count these words, and would say little if some were left out.
+test "a warning is recognized by every word that it prints, apart from its small print" {
+  for warning in every_warning() {
+    opening: List<Text> = if warning.is_polite { ["please"] } else { [] }
+    expect warning.words().size >= 2
+    expect opening + warning.words() + Phrase(warning.small_print).words
+      == phrase.words_of(warning.text())
+  }
 }
 
 test "labels seldom come round again" { expect Set.of(label_texts(200)).size >= 195 }

@@ -1,9 +1,10 @@
 // What the rules in NOTES.md mean, for the claims to use. These definitions read a verse's fields
 // directly, and call none of the code that they judge, so that one slip can't change both.
 import ./grammar { Choice }
+import ./label { Label }
 import ./meter
 import ./rhyme
-import ./verse { Couplet, Line }
+import ./verse { Couplet, Line, Verse }
 
 // What stands in one of a line's five slots.
 pub spec fn standing(line: Line, slot: Int) -> Choice { line.form.choices[slot][line.picks[slot]] }
@@ -59,4 +60,34 @@ pub spec fn is_fit_to_judge(couplet: Couplet) -> Bool {
     and is_sound_line(couplet.lines[0])
     and is_sound_line(couplet.lines[1])
     and every word in couplet.kept { holds_word(couplet, word) }
+}
+
+// Each line of the couplet is held to its own warning from this label.
+pub spec fn is_made_from(couplet: Couplet, label: Label) -> Bool {
+  every at in 0..2 { couplet.lines[at].form.warning == label.warnings[at].words() }
+}
+
+// Blows may have changed the picks, but each couplet still has its grammar and its kept words.
+pub spec fn is_reworking(now: Verse, was: Verse) -> Bool {
+  now.couplets.size == was.couplets.size and every part in 0..was.couplets.size {
+    has_same_forms(now.couplets[part], was.couplets[part])
+      and every word in was.couplets[part].kept { now.couplets[part].kept.has(word) }
+  }
+}
+
+pub spec fn has_same_forms(now: Couplet, was: Couplet) -> Bool {
+  identical(now.lines[0].form, was.lines[0].form)
+    and identical(now.lines[1].form, was.lines[1].form)
+}
+
+// One of the verse's couplets is keeping the word, so no blow can take it out of that couplet.
+pub spec fn is_keeping(verse: Verse, word: Text) -> Bool {
+  any couplet in verse.couplets { couplet.kept.has(word) }
+}
+
+// Every couplet is finished, and each of the judge's words is in one of them.
+pub spec fn is_ready(verse: Verse, kept: [Text]) -> Bool {
+  (every couplet in verse.couplets { is_fit_to_judge(couplet) }) and every word in kept {
+    any couplet in verse.couplets { holds_word(couplet, word) }
+  }
 }

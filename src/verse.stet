@@ -88,12 +88,17 @@ pub type Couplet {
     }
   }
 
+  // Its grammar never changes.
+  claim every method { rules.has_same_forms(self, old self) }
+
 pub fn Couplet.new(take first: Form, take second: Form) -> Couplet {
   Couplet { lines: [Line { form: Frozen.of(first) }, Line { form: Frozen.of(second) }] }
 }
 
 // The label as it's printed, before any blow.
 pub fn from_label(label: Label) -> Couplet {
+  claim rules.is_made_from(result, label)
+
   Couplet(grammar.form_of(label.warnings[0]), grammar.form_of(label.warnings[1]))
 }
 
