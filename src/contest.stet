@@ -6,7 +6,7 @@ import ./plan
 import ./rules
 import ./stroke { Stroke }
 import ./taste { Heard, Taste }
-import ./verse { Blow, LineIndex, Pointer, Spot, Verse }
+import ./verse { Blow, Couplet, LineIndex, Pointer, Spot, Verse }
 
 pub type Refusal =
   | not_hammered_yet
@@ -16,14 +16,20 @@ pub type Refusal =
   | no_such_spot
   | cannot_whack(Tuner)
 
+// All that changes when a tuner tries a verse out. An order that may be refused works on a copy.
+data Mood { heard: Heard, rng: random.Rng }
+
+fn Mood.taste(edit self, tuner: Tuner, couplet: Couplet) -> Taste {
+  Taste(tuner, couplet, @heard, edit @rng)
+}
+
 pub type Contest {
   pub readonly label: Label,
   pub readonly verses: [Verse; 2],     // Fitz's, and then Ivy's
   pub readonly rounds: Int = 0,        // on this drum
   pub readonly kept: List<Text> = [],  // on this drum
   pub readonly wins: [Int; 2] = [0, 0],
-  heard: Heard,
-  rng: random.Rng,
+  mood: Mood,
 }
   // Whenever the judge has verses to look at, they're finished, and have the kept words.
   claim if @rounds > 0 { are_ready(@verses, @kept) }
@@ -54,7 +60,7 @@ pub proof fn label_survives(contest: Contest, tuner: Tuner, at: LineIndex) {
 pub fn Contest.new(seed: Int) -> Contest {
   var rng = random.new(seed)
   first = label.generate(edit rng)
-  Contest { label: first, verses: bare_verses(first), heard: Heard(), rng }
+  Contest { label: first, verses: bare_verses(first), mood: Mood { heard: Heard(), rng } }
 }
 
 fn bare_verses(label: Label) -> [Verse; 2] {
@@ -100,7 +106,7 @@ fn Contest.accept(edit self, works: [Work; 2], kept: List<Text>) -> List<Stroke>
   @verses = verses
   @kept = kept
 
-  leader = @rng.below(2)
+  leader = @mood.rng.below(2)
   var strokes = List<Stroke>()
   for turn in 0..max(works[0].strokes.size, works[1].strokes.size) {
     for side in [leader, 1 - leader] {
@@ -130,15 +136,15 @@ fn Contest.round_work(edit self, tuner: Tuner) -> Work {
     invariant rules.is_reworking(work.verse, @verse(tuner))
 
     couplet = copy work.verse.couplets[part]
-    var taste = Taste(tuner, couplet, @heard, edit @rng), first = plan.opening_spot
+    var taste = @mood.taste(tuner, couplet), first = plan.opening_spot
     if @is_hammered() {
-      line = @rng.below(2)
+      line = @mood.rng.below(2)
       taste.tire_of(couplet, line)
       first = Spot { line, slot: couplet.lines[line].boast_slot() }
     }
 
     blows = plan.finish(couplet, taste, first) else panic("a word is kept only if it can be")
-    work.hammer(part, blows, edit @heard)
+    work.hammer(part, blows, edit @mood.heard)
   }
 
   work
@@ -148,15 +154,17 @@ fn Contest.round_work(edit self, tuner: Tuner) -> Work {
 // round.
 pub fn Contest.keep(edit self, word: Text) -> List<Stroke> {
   claim @kept == if succeeds { old @kept + [word] } else { old @kept }
-  claim if fails { identical(@verses, old @verses) }
+  claim if fails { identical(self, old self) }
 
   if @kept.has(word) { fail Refusal.already_kept(word) }
   if not @verses.any(verse => verse.couplets.any(couplet => couplet.could_use(word))) {
     fail Refusal.unknown_word(word)
   }
 
-  fitz = @keep_work(:fitz, word) else fail Refusal.cannot_keep(word)
-  ivy = @keep_work(:ivy, word) else fail Refusal.cannot_keep(word)
+  var mood = @mood
+  fitz = @keep_work(:fitz, word, edit mood) else fail Refusal.cannot_keep(word)
+  ivy = @keep_work(:ivy, word, edit mood) else fail Refusal.cannot_keep(word)
+  @mood = mood
   if @is_hammered() { return @accept([fitz, ivy], @kept + [word]) }
 
   @verses = [fitz.verse, ivy.verse]
@@ -165,7 +173,7 @@ pub fn Contest.keep(edit self, word: Text) -> List<Stroke> {
 }
 
 // The word stays in a couplet that has it, or else goes into the first that can take it.
-fn Contest.keep_work(edit self, tuner: Tuner, word: Text) -> Work? {
+fn Contest.keep_work(self, tuner: Tuner, word: Text, edit mood: Mood) -> Work? {
   claim if result is some(work) {
     rules.is_reworking(work.verse, @verse(tuner)) and rules.is_keeping(work.verse, word)
   }
@@ -180,11 +188,11 @@ fn Contest.keep_work(edit self, tuner: Tuner, word: Text) -> Work? {
   for part in 0..work.verse.couplets.size {
     var couplet = copy work.verse.couplets[part]
     couplet.keep(word)
-    blows = plan.finish(couplet, Taste(tuner, couplet, @heard, edit @rng)) else continue
+    blows = plan.finish(couplet, mood.taste(tuner, couplet)) else continue
     work.verse.couplets[part] = couplet
 
     // Before the first round, the plan only shows that the word can be kept.
-    if @is_hammered() { work.hammer(part, blows, edit @heard) }
+    if @is_hammered() { work.hammer(part, blows, edit mood.heard) }
     return work
   }
 
@@ -194,30 +202,38 @@ fn Contest.keep_work(edit self, tuner: Tuner, word: Text) -> Work? {
 // Demands another whack at a spot, from whichever of these tuners has it.
 pub fn Contest.whack(edit self, tuners: [Tuner], pointer: Pointer) -> List<Stroke> {
   claim @kept == old @kept
-  claim if fails { identical(@verses, old @verses) }
+  claim if fails { identical(self, old self) }
 
   if not @is_hammered() { fail Refusal.not_hammered_yet }
-  var works = [@idle(:fitz), @idle(:ivy)]
+  var works = [@idle(:fitz), @idle(:ivy)], mood = @mood
   for tuner in tuners {
     invariant every side in 0..2 { rules.is_reworking(works[side].verse, @verses[side]) }
 
     (part, spot) = @verse(tuner).spot_at(pointer) else continue
     works[Int(tuner)] =
-      @whack_work(tuner, part, spot, pointer) else fail Refusal.cannot_whack(tuner)
+      @whack_work(tuner, part, spot, pointer, edit mood) else fail Refusal.cannot_whack(tuner)
   }
 
   if works.all(work => work.strokes.is_empty()) { fail Refusal.no_such_spot }
+  @mood = mood
   @accept(works, @kept)
 }
 
-fn Contest.whack_work(edit self, tuner: Tuner, part: Size, spot: Spot, pointer: Pointer) -> Work? {
+fn Contest.whack_work(
+  self,
+  tuner: Tuner,
+  part: Size,
+  spot: Spot,
+  pointer: Pointer,
+  edit mood: Mood,
+) -> Work? {
   claim if result is some(work) { rules.is_reworking(work.verse, @verse(tuner)) }
 
   var work = @idle(tuner)
   couplet = work.verse.couplets[part]
-  var taste = Taste(tuner, couplet, @heard, edit @rng)
+  var taste = mood.taste(tuner, couplet)
   taste.reject(couplet, spot, if pointer is :words(words) { words } else { [] })
-  work.hammer(part, try plan.finish(couplet, taste, spot), edit @heard)
+  work.hammer(part, try plan.finish(couplet, taste, spot), edit mood.heard)
   work
 }
 
@@ -225,15 +241,16 @@ fn Contest.whack_work(edit self, tuner: Tuner, part: Size, spot: Spot, pointer: 
 pub fn Contest.name_winner(edit self, winner: Tuner) {
   // Only finished verses are ever judged.
   claim succeeds == (old @rounds > 0)
+  claim if fails { identical(self, old self) }
 
   if not @is_hammered() { fail Refusal.not_hammered_yet }
-  quoted_line = @rng.below(2)
+  quoted_line = @mood.rng.below(2)
   winning_line = @verse(winner).couplets[0].lines[quoted_line]
   answer = verse.answer_to(winning_line.boast() else panic("a finished line has a boast"))
   @wins[Int(winner)] += 1
   @rounds = 0
   @kept = []
-  @label = label.generate(edit @rng)
+  @label = label.generate(edit @mood.rng)
   @verses = bare_verses(@label)
   @verses[Int(winner.rival())].couplets.push(answer)
 }

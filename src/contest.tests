@@ -151,3 +151,39 @@ test "an answer can be whacked, but the quote in it stands" {
   expect contest.whack([:ivy], :words(retort))[0].part == 1
   expect contest.whack([:ivy], :line(3)) fails :cannot_whack(:ivy)
 }
+
+// Only one boast has "spoon", so a tuner who keeps it can't drop that boast. On this drum Fitz has
+// it in one line and Ivy in the other.
+fn contest_keeping_spoon() -> Contest {
+  for seed in 0..100 {
+    var contest = Contest(seed)
+    _ = contest.keep("spoon")
+    _ = contest.play_round()
+    if contest.verses.map(verse => verse.lines()[0].has_word("spoon")) == [false, true] {
+      return contest
+    }
+  }
+
+  panic("the tuners always put it in the same line")
+}
+
+test "a whack at both is refused if either can't take it, and the other's work is dropped" {
+  var contest = contest_keeping_spoon()
+  before = copy contest
+  expect contest.whack(Tuner.all, :line(1)) fails :cannot_whack(:ivy)
+  expect contest.whack(Tuner.all, :line(2)) fails :cannot_whack(:fitz)
+  expect contest.verses == before.verses and contest.mood.heard == before.mood.heard
+
+  // Each could have taken the whack that the other couldn't.
+  expect not contest.whack([:fitz], :line(1)).is_empty()
+  expect not contest.whack([:ivy], :line(2)).is_empty()
+}
+
+test "the evening goes on as if a refused order had never been given" {
+  var refused = contest_keeping_spoon(), untouched = copy refused
+  expect refused.whack(Tuner.all, :line(1)) fails :cannot_whack(:ivy)
+  expect refused.keep("thunder") fails :cannot_keep("thunder")
+  expect refused.play_round().size == untouched.play_round().size
+  expect refused.verses.map(verse => texts(verse.couplets[0]))
+    == untouched.verses.map(verse => texts(verse.couplets[0]))
+}
