@@ -204,9 +204,31 @@ pub fn Contest.whack(edit self, tuners: [Tuner], pointer: Pointer) -> List<Strok
   claim @kept == old @kept
   claim if fails { identical(self, old self) }
 
+  // Each of these tuners who has the spot changes it, and any other verse is left alone.
+  claim if succeeds {
+    every tuner: Tuner {
+      rules.obeys_whack(@verse(tuner), (old self).verse(tuner), tuners.has(tuner), pointer)
+    }
+  }
+
+  // A whack is never accepted with nothing done, and the reason for a refusal fits the verses.
+  spec has_spot = any tuner in tuners { (old self).verse(tuner).spot_at(pointer) is not none }
+  claim if succeeds { old @rounds > 0 and has_spot }
+  claim (fails Refusal.not_hammered_yet) == (old @rounds <= 0)
+  claim (fails Refusal.no_such_spot) == (old @rounds > 0 and not has_spot)
+  claim if fails Refusal.cannot_whack(tuner) {
+    tuners.has(tuner) and @verse(tuner).spot_at(pointer) is not none
+  }
+
   if not @is_hammered() { fail Refusal.not_hammered_yet }
+  if tuners.all(tuner => @verse(tuner).spot_at(pointer) is none) { fail Refusal.no_such_spot }
+
   var works = [@idle(:fitz), @idle(:ivy)], mood = @mood
-  for tuner in tuners {
+  for at, tuner in tuners {
+    invariant every other: Tuner {
+      rules.obeys_whack(works[Int(other)].verse, @verse(other), tuners[..at].has(other), pointer)
+    }
+
     invariant every side in 0..2 { rules.is_reworking(works[side].verse, @verses[side]) }
 
     (part, spot) = @verse(tuner).spot_at(pointer) else continue
@@ -214,7 +236,6 @@ pub fn Contest.whack(edit self, tuners: [Tuner], pointer: Pointer) -> List<Strok
       @whack_work(tuner, part, spot, pointer, edit mood) else fail Refusal.cannot_whack(tuner)
   }
 
-  if works.all(work => work.strokes.is_empty()) { fail Refusal.no_such_spot }
   @mood = mood
   @accept(works, @kept)
 }
@@ -227,13 +248,20 @@ fn Contest.whack_work(
   pointer: Pointer,
   edit mood: Mood,
 ) -> Work? {
-  claim if result is some(work) { rules.is_reworking(work.verse, @verse(tuner)) }
+  claim if result is some(work) {
+    rules.is_reworking(work.verse, @verse(tuner))
+      and rules.differs_at(work.verse, @verse(tuner), part, spot)
+  }
 
   var work = @idle(tuner)
-  couplet = work.verse.couplets[part]
+  couplet = @verse(tuner).couplets[part]
   var taste = mood.taste(tuner, couplet)
   taste.reject(couplet, spot, if pointer is :words(words) { words } else { [] })
   work.hammer(part, try plan.finish(couplet, taste, spot), edit mood.heard)
+  if work.verse.couplets[part].choice(spot).phrase.words == couplet.choice(spot).phrase.words {
+    panic("a whack left its spot as it was")
+  }
+
   work
 }
 

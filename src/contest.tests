@@ -187,3 +187,12 @@ test "the evening goes on as if a refused order had never been given" {
   expect refused.verses.map(verse => texts(verse.couplets[0]))
     == untouched.verses.map(verse => texts(verse.couplets[0]))
 }
+
+test "a whack at both is taken by the only tuner who has the spot" {
+  var contest = Contest(1)
+  _ = contest.play_round()
+  before = copy contest
+  words = contest.verse(:ivy).lines()[0].words()
+  expect contest.whack(Tuner.all, :words(words)).all(stroke => stroke.tuner == :ivy)
+  expect contest.verse(:fitz) == before.verse(:fitz) and contest.verse(:ivy) != before.verse(:ivy)
+}

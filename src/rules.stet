@@ -1,10 +1,11 @@
 // What the rules in NOTES.md mean, for the claims to use. These definitions read a verse's fields
-// directly, and call none of the code that they judge, so that one slip can't change both.
+// directly, so that one slip can't change both a rule and the code that it judges. The only code
+// that they call is `Verse.spot_at`, which has claims of its own, and `Warning.words`.
 import ./grammar { Choice }
 import ./label { Label }
 import ./meter
 import ./rhyme
-import ./verse { Couplet, Line, Verse }
+import ./verse { Couplet, Line, Pointer, Spot, Verse }
 
 // What stands in one of a line's five slots.
 pub spec fn standing(line: Line, slot: Int) -> Choice { line.form.choices[slot][line.picks[slot]] }
@@ -89,5 +90,44 @@ pub spec fn is_keeping(verse: Verse, word: Text) -> Bool {
 pub spec fn is_ready(verse: Verse, kept: [Text]) -> Bool {
   (every couplet in verse.couplets { is_fit_to_judge(couplet) }) and every word in kept {
     any couplet in verse.couplets { holds_word(couplet, word) }
+  }
+}
+
+spec fn words_at(verse: Verse, part: Int, spot: Spot) -> [Text] {
+  standing(verse.couplets[part].lines[spot.line], Int(spot.slot)).phrase.words
+}
+
+pub spec fn differs_at(now: Verse, was: Verse, part: Int, spot: Spot) -> Bool {
+  0 <= part < min(now.couplets.size, was.couplets.size)
+    and words_at(now, part, spot) != words_at(was, part, spot)
+}
+
+pub spec fn obeys_whack(now: Verse, was: Verse, is_asked: Bool, pointer: Pointer) -> Bool {
+  if is_asked and was.spot_at(pointer) is some((part, spot)) {
+    differs_at(now, was, part, spot)
+  } else {
+    identical(now, was)
+  }
+}
+
+// Whether these words stand together in the line, in this order.
+pub spec fn has_run(line: Line, wanted: [Text]) -> Bool {
+  wanted.size > 0
+    and any start in 0..words_in(line).size { wanted.is_prefix_of(words_in(line)[start..]) }
+}
+
+// The lines of a verse are counted from 0, straight through its couplets.
+pub spec fn is_meant(verse: Verse, index: Int, pointer: Pointer) -> Bool {
+  match pointer {
+    :words(words) => has_run(verse.couplets[index / 2].lines[index % 2], words)
+    :line(number) => number == index + 1
+  }
+}
+
+// The slot holds one of the words that were pointed at, or the boast of a line that was numbered.
+pub spec fn is_pointed_at(line: Line, slot: Int, pointer: Pointer) -> Bool {
+  match pointer {
+    :words(words) => any word in words { standing(line, slot).phrase.words.has(word) }
+    :line(_) => standing(line, slot).boast is not none or not has_boast(line)
   }
 }

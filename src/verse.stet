@@ -16,7 +16,11 @@ pub fn Line.choice(self, slot: Slot) -> read Choice { @form.choices[Int(slot)][@
 
 pub fn Line.text(self) -> Text { phrase.sentence(Slot.all.map(slot => @choice(slot).phrase)) }
 
-pub fn Line.words(self) -> List<Text> { Slot.all.flat_map(slot => @choice(slot).phrase.words) }
+pub fn Line.words(self) -> List<Text> {
+  claim result == rules.words_in(self)
+
+  Slot.all.flat_map(slot => @choice(slot).phrase.words)
+}
 
 pub fn Line.last_word(self) -> Text? {
   claim result == rules.words_in(self).last()
@@ -46,6 +50,11 @@ pub fn Line.boast_slot(self) -> Slot {
 
 // Returns the slot that holds these words, or the longest of them if they run across slots.
 pub fn Line.slot_of(self, wanted: [Text]) -> Slot? {
+  claim (result is not none) == rules.has_run(self, wanted)
+  claim if result is some(slot) {
+    any word in wanted { rules.standing(self, Int(slot)).phrase.words.has(word) }
+  }
+
   words = @words()
   slots = Slot.all.flat_map(slot => @choice(slot).phrase.words.map(_ => slot))
   longest = try wanted.find_max_by(word => word.size)
@@ -182,7 +191,12 @@ pub fn Couplet.strike(edit self, blow: Blow) -> Bool {
 // One tuner's work on a drum: the label's couplet, and then the answer, if the last drum was lost.
 pub data Verse { couplets: List<Couplet> } where not couplets.is_empty()
 
-pub fn Verse.lines(self) -> List<Line> { @couplets.flat_map(couplet => couplet.lines.list()) }
+pub fn Verse.lines(self) -> List<Line> {
+  claim result.size == 2 * @couplets.size
+  claim every at, line in result { identical(line, @couplets[at / 2].lines[at % 2]) }
+
+  @couplets.flat_map(couplet => couplet.lines.list())
+}
 
 pub fn Verse.is_finished(self) -> Bool { @couplets.all(couplet => couplet.is_finished()) }
 
@@ -193,7 +207,17 @@ pub type Pointer = words(List<Text>) | line(Int)
 
 // Returns the first spot that the judge could mean, and the position of its couplet.
 pub fn Verse.spot_at(self, pointer: Pointer) -> (Size, Spot)? {
+  claim match result {
+    some((part, spot)) => part < @couplets.size
+      and rules.is_meant(self, 2 * part + spot.line, pointer)
+      and rules.is_pointed_at(@couplets[part].lines[spot.line], Int(spot.slot), pointer)
+      and every earlier in 0..2 * part + spot.line { not rules.is_meant(self, earlier, pointer) }
+    none => every index in 0..2 * @couplets.size { not rules.is_meant(self, index, pointer) }
+  }
+
   for index, line in @lines() {
+    invariant every earlier in 0..index { not rules.is_meant(self, earlier, pointer) }
+
     slot = match pointer {
       :words(words) => line.slot_of(words)
       :line(number) => if number == index + 1 { some(line.boast_slot()) } else { none }

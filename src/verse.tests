@@ -85,3 +85,13 @@ test is_recognizable_as {
   "contents may spill"       => false
   "hammer may settle"        => false  // The boast's "hammer" doesn't count.
 }
+
+test "a pointer means the first place where its words stand, or a line's boast" {
+  sung = Verse { couplets: [finished_couplet()] }
+  expect sung.spot_at(:words(["my"])) == (0, Spot { line: 0, slot: :aside })
+  expect sung.spot_at(:words(["my", "hammer"])) == (0, Spot { line: 1, slot: :front })
+  expect sung.spot_at(:words(["metal", "my"])) is none
+  expect sung.spot_at(:line(1)) == (0, Spot { line: 0, slot: :tail })
+  expect sung.spot_at(:line(2)) == (0, Spot { line: 1, slot: :front })
+  expect sung.spot_at(:line(each(Int.min_value(), 0, 3, Int.max_value()))) is none
+}
