@@ -196,3 +196,23 @@ test "a whack at both is taken by the only tuner who has the spot" {
   expect contest.whack(Tuner.all, :words(words)).all(stroke => stroke.tuner == :ivy)
   expect contest.verse(:fitz) == before.verse(:fitz) and contest.verse(:ivy) != before.verse(:ivy)
 }
+
+test "a tuner who is whacked for a word doesn't bring it straight back in another boast" {
+  var contest = Contest(1), whacks = 0
+  for _ in 0..20 {
+    _ = contest.play_round()
+    for tuner in Tuner.all {
+      line = contest.verse(tuner).lines()[0]
+      boasted = line.choice(line.boast_slot()).phrase.words
+      word = boasted.first_where(w => w is "my" | "your" | "i") else continue
+      if line.words().count(w => w == word) > 1 { continue }
+      _ = contest.whack([tuner], :words([word]))
+      expect not contest.verse(tuner).lines()[0].has_word(word)
+      whacks += 1
+    }
+
+    contest.name_winner(:ivy)
+  }
+
+  expect whacks >= 15
+}
