@@ -1,4 +1,5 @@
-import ./phrase
+import ./boast { boasts }
+import ./phrase { Phrase }
 import ./samples { texts }
 
 test "a round leaves both verses finished, and the next changes them both" (seed: u32) {
@@ -124,7 +125,7 @@ test "a whack is refused if it's too early, points at nothing, or would lose a k
   expect contest.whack([:ivy], :words(["spoon"])) fails :cannot_whack(:ivy)
 }
 
-test "the loser's next verse quotes the winner's, and the winner's doesn't" (
+test "the loser's next verse quotes the winner's and retorts, and the winner's doesn't" (
   seed: u32,
   winner: Tuner,
 ) {
@@ -139,6 +140,10 @@ test "the loser's next verse quotes the winner's, and the winner's doesn't" (
     quote = answering.split('"').get(1) else panic("there's no quote")
     expect winning.contains(quote.trim_suffix(".").lower_ascii())
     expect contest.verse(winner).lines().size == 2
+
+    quoted = boasts.first_where(boast => Phrase(boast.marked).words == phrase.words_of(quote))
+      else panic("no such boast")
+    expect contest.verse(winner.rival()).lines()[3].words().starts_with(Phrase(quoted.retort).words)
   }
 }
 

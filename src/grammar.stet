@@ -10,10 +10,15 @@ import ./phrase { Phrase }
 
 pub type Slot = front | head | body | aside | tail
 
+pub type Favor =
+  | welcome
+  | makeshift    // a tuner who can would sooner use something else
+  | last_resort  // only if nothing else will make a verse
+
 pub data Choice {
   phrase: Phrase,
-  boast: Size? = none,         // the position in `boasts` of the one that it holds
-  is_makeshift: Bool = false,  // a tuner who can would sooner use something else
+  boast: Size? = none,  // the position in `boasts` of the one that it holds
+  favor: Favor = :welcome,
 }
 
 // The grammar of one line. A line begins with the first choice in each slot.
@@ -130,7 +135,8 @@ pub fn answer_forms(winning_boast: Size) -> (Form, Form) {
     boast: winning_boast,
   }
 
-  retorts = [nothing, Choice { phrase: Phrase(winning.retort) }] + makeshifts(spare_retorts)
+  spares = spare_retorts.map(marked => Choice { phrase: Phrase(marked), favor: :last_resort })
+  retorts = [nothing, Choice { phrase: Phrase(winning.retort) }] + spares
   comebacks =
     with_boasts(boast => links_after_retort(boast.kind).map(link => "{link} {boast.marked}"))
   (
@@ -149,7 +155,9 @@ pub fn answer_forms(winning_boast: Size) -> (Form, Form) {
 
 // The choices for a slot that's never empty, of which the label prints the first.
 fn from_label(marked: [Text]) -> List<Choice> {
-  List.filled_by(marked.size, i => Choice { phrase: Phrase(marked[i]), is_makeshift: i == 0 })
+  List.filled_by(marked.size, i => {
+    if i == 0 { makeshift(marked[i]) } else { Choice { phrase: Phrase(marked[i]) } }
+  })
 }
 
 // The choices for a slot that may be empty, and where the label may have printed something.
@@ -160,7 +168,7 @@ fn optional(printed: Str, others: [Text]) -> List<Choice> {
   choices + makeshifts(others)
 }
 
-fn makeshift(marked: Str) -> Choice { Choice { phrase: Phrase(marked), is_makeshift: true } }
+fn makeshift(marked: Str) -> Choice { Choice { phrase: Phrase(marked), favor: :makeshift } }
 
 fn makeshifts(marked: [Text]) -> List<Choice> { marked.map(text => makeshift(text)) }
 

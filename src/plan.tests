@@ -35,3 +35,18 @@ test "every boast can be answered with its own retort" {
 
   expect unanswered.map(at => boasts[at].marked) == []
 }
+
+test "late in the night, an answer still uses the retort that was written for the boast" {
+  set_time_limit(120s)
+  var rng = random.new(1), heard = Heard()
+  for _ in 0..10 * boasts.size { heard.note(rng.below(boasts.size)) }
+  tuner = each(Tuner.all)
+  evaded = List.filled_by(boasts.size, at => at).filter(at => {
+    answer = verse.answer_to(at)
+    blows = finish(answer, Taste(tuner, answer, heard, edit rng)) else panic("no answer")
+    end = after(answer, blows) else panic("a blow isn't allowed")
+    not end.lines[1].words().starts_with(Phrase(boasts[at].retort).words)
+  })
+
+  expect evaded.map(at => boasts[at].marked) == []
+}

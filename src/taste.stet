@@ -2,7 +2,7 @@
 // aims for, and has no say in what counts as one.
 import random
 import ./boast { Boast, Tuner, boasts }
-import ./grammar { Choice, Slot }
+import ./grammar { Choice, Favor, Slot }
 import ./rhyme
 import ./verse { Couplet, Line, LineIndex, Spot }
 
@@ -96,8 +96,14 @@ fn voice_merit(tuner: Tuner, boast: Boast) -> Int {
   if voice == tuner { 8 } else { -150 }
 }
 
+table favor_merit(favor: Favor) -> Int {
+  :welcome     => 0
+  :makeshift   => -18
+  :last_resort => -1_000_000
+}
+
 fn merit(line: Line, slot: Slot, choice: Choice, likings: [Int]) -> Int {
-  at = choice.boast else return if choice.is_makeshift { -18 } else { 0 }
+  at = choice.boast else return favor_merit(choice.favor)
   is_on_theme = line.form.theme is not none and boasts[at].theme == line.form.theme
 
   // A boast in front leaves one of the label's own words to carry the rhyme, which is the better
