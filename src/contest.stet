@@ -23,6 +23,9 @@ fn Mood.taste(edit self, tuner: Tuner, couplet: Couplet) -> Taste {
   Taste(tuner, couplet, @heard, edit @rng)
 }
 
+// Who won a drum, and the position in `boasts` of the one that the loser has to answer.
+pub data Win { winner: Tuner, boast: Size }
+
 pub type Contest {
   pub readonly label: Label,
   pub readonly verses: [Verse; 2],     // Fitz's, and then Ivy's
@@ -30,6 +33,7 @@ pub type Contest {
   pub readonly kept: List<Text> = [],  // on this drum
   pub readonly wins: [Int; 2] = [0, 0],
   mood: Mood,
+  last_win: ProofOnly<Win?> = proof_only(none),
 }
   // Whenever the judge has verses to look at, they're finished, and have the kept words.
   claim if @rounds > 0 { are_ready(@verses, @kept) }
@@ -40,6 +44,19 @@ pub type Contest {
   // Each kept word is safe from blows in both verses, even before the first round.
   claim every verse in @verses {
     every word in @kept { rules.is_keeping(verse, word) }
+  }
+
+  // Whoever lost the last drum has a second couplet, which can't be finished without the quotation.
+  claim if @last_win is some(win) {
+    answering = @verses[Int(win.winner.rival())].couplets
+    @verses[Int(win.winner)].couplets.size == 1
+      and answering.size == 2
+      and rules.must_quote(answering[1].lines[0].form, win.boast)
+  }
+
+  // Nothing but a verdict changes the drum, the score or what has to be answered.
+  claim every method except [name_winner] {
+    @last_win == old @last_win and @label == old @label and @wins == old @wins
   }
 
 fn are_ready(verses: [Verse; 2], kept: [Text]) -> Bool {
@@ -55,6 +72,14 @@ pub proof fn label_survives(contest: Contest, tuner: Tuner, at: LineIndex) {
   spec warning = contest.label.warnings[at].words()
   spec sung = rules.words_in(contest.verse(tuner).couplets[0].lines[at])
   claim warning.is_empty() or 2 * warning.count(word => sung.has(word)) > warning.size
+}
+
+// A loser is never judged on a verse that doesn't quote the winner, and reply on the same rhyme.
+pub proof fn loser_answers(contest: Contest, win: Win) {
+  require contest.is_hammered(), contest.last_win == win
+
+  spec answer = contest.verse(win.winner.rival()).couplets[1]
+  claim rules.is_quote(rules.standing(answer.lines[0], 4), win.boast) and rules.ends_rhyme(answer)
 }
 
 pub fn Contest.new(seed: Int) -> Contest {
@@ -271,14 +296,29 @@ pub fn Contest.name_winner(edit self, winner: Tuner) {
   claim succeeds == (old @rounds > 0)
   claim if fails { identical(self, old self) }
 
+  // The boast to be answered comes from the verse that won.
+  claim if succeeds {
+    @last_win is some(win)
+      and win.winner == winner
+      and rules.sings_boast((old self).verse(winner).couplets[0], win.boast)
+  }
+
+  // The drum goes to the winner alone, and the next begins afresh.
+  claim if succeeds {
+    @rounds == 0 and @kept.is_empty() and every tuner: Tuner {
+      @wins[Int(tuner)] == (old @wins)[Int(tuner)] + (if tuner == winner { 1 } else { 0 })
+    }
+  }
+
   if not @is_hammered() { fail Refusal.not_hammered_yet }
   quoted_line = @mood.rng.below(2)
   winning_line = @verse(winner).couplets[0].lines[quoted_line]
-  answer = verse.answer_to(winning_line.boast() else panic("a finished line has a boast"))
+  boast = winning_line.boast() else panic("a finished line has a boast")
+  @last_win = proof_only(Win { winner, boast })
   @wins[Int(winner)] += 1
   @rounds = 0
   @kept = []
   @label = label.generate(edit @mood.rng)
   @verses = bare_verses(@label)
-  @verses[Int(winner.rival())].couplets.push(answer)
+  @verses[Int(winner.rival())].couplets.push(verse.answer_to(boast))
 }

@@ -7,6 +7,7 @@
 import ./boast { Boast, BoastKind, Theme, boasts }
 import ./label { Warning, WarningKind }
 import ./phrase { Phrase }
+import ./rules
 
 pub type Slot = front | head | body | aside | tail
 
@@ -127,6 +128,8 @@ table links_after_retort(boast: BoastKind) -> List<Text> {
 //     You told the whole panyard, "My hammer is king."
 //     Then call an election; I teach steel to sing.
 pub fn answer_forms(winning_boast: Size) -> (Form, Form) {
+  claim rules.must_quote(result.0, winning_boast)
+
   winning = boasts[winning_boast]
   nothing = Choice { phrase: Phrase {} }
   said = Phrase(winning.marked)

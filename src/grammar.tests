@@ -29,6 +29,20 @@ test "each line begins as its warning, and no slot has the same words twice" {
   }
 }
 
+// The proofs about an answer go by a boast's position in the stock, and the judge goes by its
+// words.
+test "a choice has the words of the boast that it names, and at most a link besides" {
+  forms = WarningKind.all.map(kind => form_of(label.warnings_of(kind)[0]))
+    + [answer_forms(0).0, answer_forms(0).1]
+  for form in forms {
+    for choice in form.choices.flatten() {
+      said = Phrase(boasts[choice.boast else continue].marked).words
+      words = choice.phrase.words
+      expect words.size <= said.size + 1 and (words.starts_with(said) or words.ends_with(said))
+    }
+  }
+}
+
 // Words whose syllables `syllables_in` can't tell from their spelling.
 const irregular: List<(Text, Int)> = [
   ("antique", 2),

@@ -1,9 +1,11 @@
 // What the rules in NOTES.md mean, for the claims to use. These definitions read a verse's fields
 // directly, so that one slip can't change both a rule and the code that it judges. The only code
-// that they call is `Verse.spot_at`, which has claims of its own, and `Warning.words`.
-import ./grammar { Choice }
+// that they call is `Verse.spot_at`, which has claims of its own, and the readers of the stock.
+import ./boast { boasts }
+import ./grammar { Choice, Form }
 import ./label { Label }
 import ./meter
+import ./phrase { Phrase }
 import ./rhyme
 import ./verse { Couplet, Line, Pointer, Spot, Verse }
 
@@ -130,4 +132,20 @@ pub spec fn is_pointed_at(line: Line, slot: Int, pointer: Pointer) -> Bool {
     :words(words) => any word in words { standing(line, slot).phrase.words.has(word) }
     :line(_) => standing(line, slot).boast is not none or not has_boast(line)
   }
+}
+
+pub spec fn sings_boast(couplet: Couplet, boast: Size) -> Bool {
+  any line in couplet.lines {
+    standing(line, 0).boast == boast or standing(line, 4).boast == boast
+  }
+}
+
+pub spec fn is_quote(choice: Choice, boast: Size) -> Bool {
+  boast < boasts.size and choice.phrase.words == Phrase(boasts[boast].marked).words
+}
+
+// A finished line has to have a boast, and the only one in this grammar is the quotation.
+pub spec fn must_quote(form: Form, boast: Size) -> Bool {
+  (every choice in form.choices[0] { choice.boast is none })
+    and every choice in form.choices[4] { choice.boast is none or is_quote(choice, boast) }
 }
