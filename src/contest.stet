@@ -59,6 +59,11 @@ pub type Contest {
     @last_win == old @last_win and @label == old @label and @wins == old @wins
   }
 
+  // Kept words add up, and can't be taken back until the verdict.
+  claim every method except [name_winner] {
+    every word in old @kept { @kept.has(word) }
+  }
+
 fn are_ready(verses: [Verse; 2], kept: [Text]) -> Bool {
   claim result == every verse in verses { rules.is_ready(verse, kept) }
 
@@ -126,6 +131,10 @@ fn Contest.accept(edit self, works: [Work; 2], kept: List<Text>) -> List<Stroke>
     every word in kept { rules.is_keeping(work.verse, word) }
   }
 
+  proved require every word in @kept { kept.has(word) }
+  claim @kept == kept and @rounds == old @rounds
+  claim every side in 0..2 { identical(@verses[side], works[side].verse) }
+
   verses = [works[0].verse, works[1].verse]
   if not are_ready(verses, kept) { panic("a tuner stopped before the verse was finished") }
   @verses = verses
@@ -145,6 +154,8 @@ fn Contest.accept(edit self, works: [Work; 2], kept: List<Text>) -> List<Stroke>
 // In the first round each tuner beats the label into a verse. In each later one, they drop a boast
 // for a better one, on a new rhyme if they can.
 pub fn Contest.play_round(edit self) -> List<Stroke> {
+  claim @rounds == old @rounds + 1 and @kept == old @kept
+
   fitz = @round_work(:fitz)
   ivy = @round_work(:ivy)
   strokes = @accept([fitz, ivy], @kept)
@@ -181,6 +192,11 @@ pub fn Contest.keep(edit self, word: Text) -> List<Stroke> {
   claim @kept == if succeeds { old @kept + [word] } else { old @kept }
   claim if fails { identical(self, old self) }
 
+  // A word that both tuners already sing is never refused.
+  claim if old (@rounds > 0 and not @kept.has(word) and @verses.all(v => v.has_word(word))) {
+    succeeds
+  }
+
   if @kept.has(word) { fail Refusal.already_kept(word) }
   if not @verses.any(verse => verse.couplets.any(couplet => couplet.could_use(word))) {
     fail Refusal.unknown_word(word)
@@ -202,6 +218,8 @@ fn Contest.keep_work(self, tuner: Tuner, word: Text, edit mood: Mood) -> Work? {
   claim if result is some(work) {
     rules.is_reworking(work.verse, @verse(tuner)) and rules.is_keeping(work.verse, word)
   }
+
+  claim if @is_hammered() and @verse(tuner).has_word(word) { result is not none }
 
   var work = @idle(tuner)
   if @is_hammered()

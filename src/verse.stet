@@ -127,6 +127,8 @@ fn has_word(lines: [Line; 2], word: Text) -> Bool {
 
 // Whether the word is anywhere in the couplet's grammar.
 pub fn Couplet.could_use(self, word: Text) -> Bool {
+  claim if @has_word(word) { result }
+
   @lines.any(
     line => line.form.choices.any(slot => slot.any(choice => choice.phrase.words.has(word)))
   )
