@@ -1,23 +1,8 @@
 // The meter trusts the stock's marks, so these tests check them against English spelling, and
 // against each other.
+import ./ear { every_phrase, stresses_by_word, syllables_in }
 import ./rhyme
 import ./samples { every_warning }
-
-fn add_phrases(edit phrases: Set<Phrase>, form: Form) {
-  for choices in form.choices { phrases.extend(choices.map(choice => choice.phrase)) }
-}
-
-fn every_phrase() -> List<Phrase> {
-  var phrases = Set<Phrase>()
-  for warning in every_warning() { add_phrases(edit phrases, form_of(warning)) }
-  for at in 0..boasts.size {
-    (quoting, retorting) = answer_forms(at)
-    add_phrases(edit phrases, quoting)
-    add_phrases(edit phrases, retorting)
-  }
-
-  phrases.keys()
-}
 
 test "each line begins as its warning, and no slot has the same words twice" {
   for warning in every_warning() {
@@ -41,51 +26,6 @@ test "a choice has the words of the boast that it names, and at most a link besi
       expect words.size <= said.size + 1 and (words.starts_with(said) or words.ends_with(said))
     }
   }
-}
-
-// Words whose syllables `syllables_in` can't tell from their spelling.
-const irregular: List<(Text, Int)> = [
-  ("antique", 2),
-  ("doesn't", 2),
-  ("drizzle", 2),
-  ("every", 2),
-  ("fanciest", 3),
-  ("going", 2),
-  ("grateful", 2),
-  ("haven't", 2),
-  ("hundred", 2),
-  ("praying", 2),
-  ("prizes", 2),
-  ("rhythm", 2),
-  ("rhythm's", 2),
-  ("technique", 2),
-  ("trying", 2),
-  ("safely", 2),
-]
-
-// Counts the runs of vowels, apart from a silent final e.
-fn syllables_in(word: Str) -> Int {
-  if irregular.first_where(((listed, _)) => listed == word) is some((_, count)) { return count }
-
-  letters = word.cut('\'').0
-  is_vowel = List.filled_by(letters.size, i => "aeiouy".has(letters[i]))
-  runs = is_vowel.chunks_by(vowel => vowel).count(run => run[0])
-  stem = letters.trim_suffix("s").trim_suffix("d")
-  is_sounded = ["ble", "tle", "dle", "kle", "cle", "ee", "ue", "oe", "ie"].any(
-    end => stem.ends_with(end)
-  ) or ["ted", "ded", "ses", "ges", "ches"].any(end => letters.ends_with(end))
-  if runs > 1 and stem.ends_with("e") and not is_sounded { runs - 1 } else { runs }
-}
-
-fn stresses_by_word(phrase: Phrase) -> List<(Text, List<Bool>)> {
-  var found = List<(Text, List<Bool>)>(), at = 0
-  for word in phrase.words {
-    count = syllables_in(word)
-    found.push((word, phrase.stresses[at..at + count].list()))
-    at += count
-  }
-
-  found
 }
 
 test "every phrase is marked with as many syllables as it's spelled with" {

@@ -1,4 +1,5 @@
 // Plays whole evenings, and holds the tuners to the rules by nothing but what's printed.
+import ./ear
 import ./phrase { words_of }
 import ./rhyme
 
@@ -76,6 +77,7 @@ fn Spectator.check_verses(self, passage: Str) {
     sung = block.lines()[1..].map(row => words_of(row))
     expect sung == @lines[side].filter(line => not line.is_empty())
     expect @kept.all(word => @words(side).has(word))
+    expect sung.filter(line => not ear.can_be_sung(line)) == []
     for pair in sung.chunks(2) {
       expect rhyme.rhymes(pair[0][pair[0].size - 1], pair[1][pair[1].size - 1])
     }
