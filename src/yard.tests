@@ -1,10 +1,38 @@
 // Plays whole evenings, and holds the tuners to the rules by nothing but what's printed.
+import ./boast { boasts }
 import ./ear
-import ./phrase { words_of }
+import ./phrase { Phrase, words_of }
 import ./rhyme
 
-// A judge's words are picked from what's on the drums, so that most of them land.
-type Step = round | keep(u8) | whack(Tuner, u8) | whack_line(Tuner, u8) | winner(Tuner)
+// A judge's words are picked from what's on the drums, so that most of them land. A whack that
+// names no tuner is for both.
+type Step = round | keep(u8) | whack(Tuner?, u8) | whack_line(Tuner?, u8) | winner(Tuner)
+
+// The crowd has heard all of the stock's boasts before.
+data Saying { boast: List<Text>, retort: List<Text> }
+
+const sayings: List<Saying> = boasts.map(boast => Saying {
+  boast: Phrase(boast.marked).words,
+  retort: Phrase(boast.retort).words,
+})
+
+// A finished line's boast, and where it stands, along with any word that links it to the rest.
+data Boasting { saying: Saying, from: Int, to: Int }
+
+fn boasting_in(line: [Text]) -> Boasting {
+  [saying] = sayings.filter(it => line.starts_with(it.boast) or line.ends_with(it.boast))
+    else panic("a finished line has just one boast")
+  is_front = line.starts_with(saying.boast)
+  beside = line[if is_front { saying.boast.size } else { line.size - saying.boast.size - 1 }]
+  size = saying.boast.size + (if beside is "and" | "but" | "for" | "so" | "while" { 1 } else { 0 })
+  from = if is_front { 0 } else { line.size - size }
+  Boasting { saying, from, to: from + size }
+}
+
+fn without_boast(line: [Text]) -> List<Text> {
+  boasting = boasting_in(line)
+  line[..boasting.from] + line[boasting.to..]
+}
 
 // The words of a warning without its small print.
 fn telling_words(printed: [Text]) -> List<Text> {
@@ -23,6 +51,10 @@ type Spectator {
   label: List<List<Text>> = [],
   lines: [List<List<Text>>; 2] = [[], []],
   kept: List<Text> = [],
+  is_sung: Bool = false,  // whether this drum has had a round
+  score: [Int; 2] = [0, 0],
+  loser: Int? = none,
+  winning_boasts: List<Saying> = [],
 }
 
 fn Spectator.words(self, side: Int) -> List<Text> { @lines[side].flatten() }
@@ -34,14 +66,31 @@ fn Spectator.watch(edit self, passages: [Text]) {
       @label = [3, 4].map(row => words_of(rows[row].replace("|", "")))
       @lines = [@label + [[], []], @label + [[], []]]
       @kept = []
+      @is_sung = false
+    } else if words_of(rows[0]) is [name, "takes", "the", "drum", ..] {
+      @check_verdict(side_of(name), passage)
     } else if passage.starts_with("You chalk") {
       @kept.push(words_of(passage)[2])
     } else if passage.starts_with("The label said") {
       @check_verses(passage)
+      @is_sung = passage.contains(" sings:")
     } else if words_of(rows[0]) is [_, name, "stretches" | "sinks" | "swaps", ..] {
-      @check_blow(Int(Tuner.from_name(name) else panic("no such tuner")), rows)
+      @check_blow(side_of(name), rows)
     }
   }
+}
+
+fn side_of(name: Str) -> Int { Int(Tuner.from_name(name) else panic("no such tuner")) }
+
+fn Spectator.check_verdict(edit self, winner: Int, passage: Str) {
+  @score[winner] += 1
+  expect @is_sung and passage.ends_with("Fitz {@score[0]}, Ivy {@score[1]}.")
+  @loser = 1 - winner
+  @winning_boasts = @lines[winner][..2].map(line => boasting_in(line).saying)
+}
+
+fn ends_rhyme(pair: [List<Text>]) -> Bool {
+  pair[0].last() is some(first) and pair[1].last() is some(second) and rhyme.rhymes(first, second)
 }
 
 // One line changes, only where the brackets are, in the way that was announced.
@@ -60,11 +109,16 @@ fn Spectator.check_blow(edit self, side: Int, rows: [Str]) {
   expect heading[2]
     == if removed.is_empty() { "stretches" } else if inside.is_empty() { "sinks" } else { "swaps" }
 
+  first = index - index % 2
+  rhymed = ends_rhyme(@lines[side][first..first + 2])
   had = @kept.filter(word => @words(side).has(word))
   @lines[side][index] = head + inside + tail
   expect had.all(word => @words(side).has(word))
 
-  first = index - index % 2
+  rhymes = ends_rhyme(@lines[side][first..first + 2])
+  neighbor = 2 * first + 2 - index
+  expect rows.any(row => row.contains("That rings")) == (rhymes and not rhymed)
+  expect rows.any(row => row.contains("knocks line {neighbor} out")) == (rhymed and not rhymes)
   expect shown.map(row => words_of(row))
     == @lines[side][first..first + 2].filter(line => not line.is_empty())
 }
@@ -73,13 +127,23 @@ const brackets = ascii_set("[]")
 
 // The verses that are sung are the ones that the blows made, and they keep the rules.
 fn Spectator.check_verses(self, passage: Str) {
+  heading = passage.split_text("\n\n")[0].lines().map(row => words_of(row.cut(':').1 else ""))
+  expect heading[0] == @label.flatten() and heading[1..].flatten() == @kept
+
   for side, block in passage.split_text("\n\n")[1..] {
     sung = block.lines()[1..].map(row => words_of(row))
     expect sung == @lines[side].filter(line => not line.is_empty())
     expect @kept.all(word => @words(side).has(word))
     expect sung.filter(line => not ear.can_be_sung(line)) == []
-    for pair in sung.chunks(2) {
-      expect rhyme.rhymes(pair[0][pair[0].size - 1], pair[1][pair[1].size - 1])
+    expect sung.chunks(2).all(pair => ends_rhyme(pair))
+    boasted = sung.map(line => boasting_in(line).saying)
+    expect boasted.chunks(2).all(pair => pair[0] != pair[1])
+
+    expect sung.size == if side == @loser { 4 } else { 2 }
+    if side == @loser {
+      quote = block.lines()[3].split('"').get(1) else panic("there's no quotation")
+      expect words_of(quote) == boasted[2].boast and @winning_boasts.has(boasted[2])
+      if not @is_sung { expect sung[3].starts_with(boasted[2].retort) }
     }
 
     for index, printed in @label {
@@ -89,14 +153,79 @@ fn Spectator.check_verses(self, passage: Str) {
   }
 }
 
-fn Spectator.say(self, step: Step) -> Text {
-  match step {
-    :round => ""
-    :keep(which) => "keep {any_of(@words(0) + @words(1), which)}"
-    :whack(tuner, which) => "whack {tuner.name} {any_of(@words(Int(tuner)), which)}"
-    :whack_line(tuner, which) => "whack {tuner.name} {which % 4 + 1}"
-    :winner(tuner) => tuner.name
+// What the judge pointed at. A line's number is from 1.
+type Aim = word(Text) | line(Int)
+
+// The line that a whack should land on, and the place in it.
+fn Spectator.find(self, side: Int, aim: Aim) -> (Int, Int)? {
+  for index, line in @lines[side] {
+    match aim {
+      :word(word) => if line.find(word) is some(at) { return (index, at) }
+      :line(number) => if number == index + 1 and not line.is_empty() {
+        return (index, boasting_in(line).from)
+      }
+    }
   }
+
+  none
+}
+
+// Either each tuner who was asked and has the spot changes it, or the judge is told why not.
+fn Spectator.check_whack(self, before: Spectator, named: Tuner?, aim: Aim, reply: Str) {
+  if not before.is_sung {
+    expect reply.starts_with("Nobody has struck") and @lines == before.lines
+    return
+  }
+
+  owing = Tuner.all.filter(t => (named else t) == t and before.find(Int(t), aim) is not none)
+  expect reply.starts_with("No such spot") == owing.is_empty()
+  is_refused = owing.any(tuner => reply.starts_with("{tuner.title} can't change that"))
+  for tuner in Tuner.all {
+    (was, now) = (before.lines[Int(tuner)], @lines[Int(tuner)])
+    if is_refused or not owing.has(tuner) {
+      expect now == was
+      continue
+    }
+
+    (index, at) = before.find(Int(tuner), aim) else panic("the tuner has the spot")
+    boasting = boasting_in(was[index])
+    if boasting.from <= at < boasting.to {
+      expect now.chunks(2)
+        .list()[index / 2]
+        .all(line => boasting_in(line).saying != boasting.saying)
+    } else {
+      expect without_boast(now[index]) != without_boast(was[index])
+    }
+  }
+}
+
+fn Spectator.whack(edit self, edit yard: Yard, named: Tuner?, aim: Aim) {
+  before = copy self
+  target = match aim {
+    :word(word) => word
+    :line(number) => "{number}"
+  }
+
+  passages = yard.hear("whack {named?.name else ""} {target}")
+  @watch(passages)
+  @check_whack(before, named, aim, passages[0])
+}
+
+fn Spectator.judge(edit self, edit yard: Yard, step: Step) {
+  either = @words(0) + @words(1)
+  match step {
+    :round => @watch(yard.hear(""))
+    :keep(which) => @watch(yard.hear("keep {any_of(either, which)}"))
+    :whack(some(tuner), which) => @whack(edit yard, tuner, :word(any_of(@words(Int(tuner)), which)))
+    :whack(none, which) => @whack(edit yard, none, :word(any_of(either, which)))
+    :whack_line(named, which) => @whack(edit yard, named, :line(which % 4 + 1))
+    :winner(tuner) => @watch(yard.hear(tuner.name))
+  }
+
+  // This would show a change that no blow announced, even after a refusal.
+  standing = yard.hear("show")
+  expect standing[0].contains(" sings:") == @is_sung
+  @watch(standing)
 }
 
 fn any_of(words: [Text], which: u8) -> Text { words[Int(which) % words.size] }
@@ -104,7 +233,7 @@ fn any_of(words: [Text], which: u8) -> Text { words[Int(which) % words.size] }
 fn play(seed: Int, steps: [Step]) {
   var yard = Yard(seed), spectator = Spectator {}
   spectator.watch(yard.open())
-  for step in steps { spectator.watch(yard.hear(spectator.say(step))) }
+  for step in steps { spectator.judge(edit yard, step) }
 }
 
 test "whatever the judge asks for, the printed evening keeps the rules" (
@@ -123,6 +252,15 @@ test "a judge who keeps word after word can't break a verse" {
   }
 
   play(each(0..3), steps)
+}
+
+test "whack after whack at both tuners lands or is refused, with or without kept words" {
+  set_time_limit(120s)
+  var steps: List<Step> = [:round, :winner(:fitz), :round]
+  if each(false, true) { steps += [:keep(3), :keep(200)] }
+  for turn in 0..40 { steps.push(:whack(none, u8(turn * 5))) }
+  for line in 0..4 { steps.push(:whack_line(none, u8(line))) }
+  play(each(0..2), steps)
 }
 
 test "any line at all gets an answer, and no control character is echoed" (
