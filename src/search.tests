@@ -1,4 +1,5 @@
 import random
+import ./grammar { Form }
 import ./label { Label }
 import ./samples { every_warning }
 import ./taste { Heard }
@@ -25,4 +26,74 @@ test "every line that the search weighs scans and keeps its warning" (seed: u32)
   couplet = verse.from_label(label.generate(edit rng))
   found = candidates(couplet, 1, Taste(:ivy, couplet, Heard(), edit rng))
   expect found.all(candidate => candidate.line.scans() and candidate.line.is_recognizable())
+}
+
+// A grammar that's small enough to try in full. Its boasts are neighbors in the stock, so some
+// rhyme.
+fn thinned(form: Form, first_boast: Int, edit rng: random.Rng) -> Form {
+  var choices = form.choices
+  for edit slot in choices {
+    slot = [slot[0]] + slot[1..].filter(choice => match choice.boast {
+      some(at) => first_boast <= at < first_boast + 3
+      none => rng.chance(0.5)
+    })
+  }
+
+  Form { choices, warning: form.warning, theme: form.theme }
+}
+
+// Tries every mix of picks, with none of the search's shortcuts.
+fn sound_lines(couplet: Couplet, index: LineIndex, taste: Taste) -> List<Line> {
+  var lines: List<Line> = [couplet.lines[index]]
+  for slot in Slot.all {
+    var longer = List<Line>()
+    for line in lines {
+      for pick in 0..line.form.choices_in(slot).size {
+        if taste.merit(Spot { line: index, slot }, pick) is none { continue }
+        var next = line
+        next.picks[Int(slot)] = pick
+        longer.push(next)
+      }
+    }
+
+    lines = longer
+  }
+
+  lines.filter(line => line.boast() is not none and line.is_recognizable() and line.scans())
+}
+
+fn is_couplet(first: Line, second: Line, kept: [Text]) -> Bool {
+  rhyme.rhymes(first.last_word() else "", second.last_word() else "")
+    and first.boast() != second.boast()
+    and kept.all(word => first.has_word(word) or second.has_word(word))
+}
+
+// The judge is told that a word can't be kept, or a spot can't change, when the search finds
+// nothing.
+test "the search finds a couplet whenever trying every line would" {
+  set_time_limit(120s)
+  var rng = random.new(1), found = 0
+  for _ in 0..300 {
+    first_boast = rng.below(boasts.size)
+    forms =
+      label.generate(edit rng).warnings.map(w => thinned(grammar.form_of(w), first_boast, edit rng))
+    var couplet = Couplet(forms[0], forms[1])
+    words = forms.flat_map(form => form.choices.flatten()).flat_map(choice => choice.phrase.words)
+    for _ in 0..rng.below(3) { couplet.keep(rng.choice(words) else panic("no words")) }
+
+    var taste = Taste(:ivy, couplet, Heard(), edit rng)
+    if rng.chance(0.5) {
+      taste.reject(couplet, Spot { line: 1, slot: Slot.all[rng.below(5)] }, [])
+    }
+
+    (firsts, seconds) = (sound_lines(couplet, 0, taste), sound_lines(couplet, 1, taste))
+    if best_lines(couplet, taste, _ => true) is some([first, second]) {
+      expect firsts.has(first) and seconds.has(second) and is_couplet(first, second, couplet.kept)
+      found += 1
+    } else {
+      expect not firsts.any(first => seconds.any(second => is_couplet(first, second, couplet.kept)))
+    }
+  }
+
+  expect 75 <= found <= 225  // Both outcomes were tried.
 }
