@@ -1,6 +1,8 @@
 import ./boast { boasts }
 import ./phrase { Phrase }
+import ./rhyme
 import ./samples { texts }
+import ./verse { Line }
 
 test "a round leaves both verses finished, and the next changes them both" (seed: u32) {
   set_time_limit(120s)
@@ -221,3 +223,44 @@ test "a tuner who is whacked for a word doesn't bring it straight back in anothe
 
   expect whacks >= 15
 }
+
+fn boasts_sung(contest: Contest, tuner: Tuner) -> List<Size> {
+  contest.verse(tuner).couplets[0].lines.filter_map(line => line.boast())
+}
+
+test "over ten drums, the tuners seldom repeat a boast or borrow one" {
+  var contest = Contest(each(0..3)), sung = List<Size>(), borrowed = 0
+  for _ in 0..10 {
+    _ = contest.play_round()
+    for tuner in Tuner.all {
+      sung += boasts_sung(contest, tuner)
+      borrowed += boasts_sung(contest, tuner).count(at => boasts[at].voice == tuner.rival())
+    }
+
+    contest.name_winner(:ivy)
+  }
+
+  expect Set.of(sung).size >= sung.size - 1 and borrowed == 0
+}
+
+test "a tuner borrows the rival's boast for a kept word that only it has" {
+  var contest = Contest(1)
+  _ = contest.play_round()
+  borrowing = contest.keep("spoon").filter(stroke => stroke.borrows_boast())
+  expect borrowing.map(stroke => stroke.tuner) == [:ivy]
+}
+
+test "a later round mostly finds a new rhyme" {
+  var contest = Contest(1), new_rhymes = 0
+  for _ in 0..20 {
+    _ = contest.play_round()
+    first = contest.verse(:ivy).lines()
+    _ = contest.play_round()
+    if sound_of(first[0]) != sound_of(contest.verse(:ivy).lines()[0]) { new_rhymes += 1 }
+    contest.name_winner(:ivy)
+  }
+
+  expect new_rhymes >= 15
+}
+
+fn sound_of(line: Line) -> Int? { rhyme.ending_of(try line.last_word())?.sound }

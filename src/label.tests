@@ -35,3 +35,13 @@ test "a label is two different sentences" {
     expect sentences.size == 3 and sentences[0] != sentences[1] and sentences[2] == ""
   }
 }
+
+test "two orders on one label have no word in common" {
+  var rng = random.new(1)
+  for _ in 0..200 {
+    [first, second] = generate(edit rng).warnings
+    if first.kind == second.kind {
+      expect not first.words().any(word => second.words().has(word))
+    }
+  }
+}

@@ -9,6 +9,7 @@ test "an evening of two drums" with scenarios {
     expect result.exit_code == 0 and result.stderr == ""
     expect result.stdout.count("--- Round") == 3 and result.stdout.count("Ivy sings:") == 3
     expect result.stdout.contains("Ivy takes the drum. Fitz 0, Ivy 1.")
+    expect result.stdout.contains("Fitz 0, Ivy 1.\n\nIvy: \"")  // The winner speaks first.
     expect result.stdout.contains("\nFitz: \"") and result.stdout.contains("\nIvy: \"")
     expect result.stdout.contains("The hammers go quiet. Fitz 1, Ivy 1.")
   })

@@ -211,10 +211,31 @@ fn Spectator.whack(edit self, edit yard: Yard, named: Tuner?, aim: Aim) {
   @check_whack(before, named, aim, passages[0])
 }
 
+// A later round leaves an answer alone, and a tuner who strikes no blow in it says so.
+fn Spectator.call_round(edit self, edit yard: Yard) {
+  before = copy self
+  passages = yard.hear("")
+  @watch(passages)
+  expect @is_sung
+  if not before.is_sung { return }
+
+  opening = passages[..passages.find_where(passage => passage.has('[')) else passages.size]
+  for tuner in Tuner.all {
+    (was, now) = (before.lines[Int(tuner)], @lines[Int(tuner)])
+    expect now[2..] == was[2..]
+
+    has_spoken = opening.any(passage => passage.starts_with("{tuner.title}: "))
+    expect has_spoken == (now == was)
+    if @kept.is_empty() {
+      expect [0, 1].any(i => boasting_in(now[i]).saying != boasting_in(was[i]).saying)
+    }
+  }
+}
+
 fn Spectator.judge(edit self, edit yard: Yard, step: Step) {
   either = @words(0) + @words(1)
   match step {
-    :round => @watch(yard.hear(""))
+    :round => @call_round(edit yard)
     :keep(which) => @watch(yard.hear("keep {any_of(either, which)}"))
     :whack(some(tuner), which) => @whack(edit yard, tuner, :word(any_of(@words(Int(tuner)), which)))
     :whack(none, which) => @whack(edit yard, none, :word(any_of(either, which)))
