@@ -47,5 +47,5 @@ pub fn rhymes(first: Str, second: Str) -> Bool {
 
 expect rhymes("metal", "settle") and rhymes("settle", "metal")
 expect not rhymes("metal", "king")
-expect not rhymes("ignite", "tonight")
+expect not rhymes("ignite", "tonight") and not rhymes("correction", "direction")
 expect not rhymes("upright", "bright")  // The stress is in the wrong place.

@@ -43,7 +43,7 @@ warning morning
 dry cry sky try by high
 shock clock block knock
 dance chance glance trance
-protection perfection correction direction reflection
+protection perfection correction/direction reflection
 advice twice price nice ice
 shoes news bruise choose
 hands bands stands
