@@ -30,7 +30,8 @@ SPEC.md is a brief, so these are our readings of it. Each could be changed.
 - A word is refused if the tuners can't both fit it in beside those already kept. That includes a
   word that only an answer can use, such as "panyard".
 - A whack goes to the first place in the verse where the words stand. It may cost other phrases too,
-  where the rhyme or the meter calls for that.
+  where the rhyme or the meter calls for that, or where they'd repeat the words that were pointed
+  at or the other line's boast. The tuner steers clear of those words, but may still need them.
 - A whack at both tuners is refused if either one who has the spot can't change it.
 - The quotation in an answer can't be whacked. Later rounds rework only the label's couplet.
 - A tuner whose kept words leave nothing to change sits the round out.

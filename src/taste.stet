@@ -38,13 +38,14 @@ pub fn Taste.new(tuner: Tuner, couplet: Couplet, heard: Heard, edit rng: random.
   taste
 }
 
-// A tuner doesn't undo finished work without a reason.
+// A tuner doesn't undo finished work without a reason. These merits are above any that a whim could
+// give another choice.
 fn Taste.respect(edit self, couplet: Couplet) {
   for index, line in couplet.lines {
     for slot in Slot.all {
       standing = line.choice(slot)
       if standing.boast is none and slot is :front | :tail { continue }
-      @merits[index][Int(slot)][line.pick(slot)] = if standing.boast is none { 25 } else { 75 }
+      @merits[index][Int(slot)][line.pick(slot)] = if standing.boast is none { 25 } else { 90 }
     }
   }
 }

@@ -52,3 +52,22 @@ test "a word that the judge points at leaves the line, if the line can do withou
   end = plan.after(couplet, blows) else panic("a blow isn't allowed")
   expect not end.lines[spot.line].has_word("{word}")
 }
+
+test "a whack that one blow can settle costs nothing else" {
+  couplet = finished_couplet()
+  spot = Spot { line: 1, slot: :body }
+  var taste = taste_for_sample(each(0..20))
+  taste.reject(couplet, spot, ["won't"])
+  expect plan.finish(couplet, taste, spot) is some([blow]) and blow.spot == spot
+}
+
+test "no whim outweighs a phrase that's already in a finished couplet" (seed: u32) {
+  taste = taste_for_sample(seed)
+  for index, line in finished_couplet().lines {
+    for slot in Slot.all {
+      if line.choice(slot).phrase.is_empty() { continue }
+      merits = taste.merits[index][Int(slot)].filter_map(merit => merit)
+      expect merits.count(merit => merit >= merits[line.pick(slot)]) == 1
+    }
+  }
+}
