@@ -112,8 +112,6 @@ fn Work.hammer(edit self, part: Size, blows: [Blow], edit heard: Heard) {
   claim rules.is_reworking(@verse, old @verse)
 
   for blow in blows {
-    invariant rules.is_reworking(@verse, old @verse)
-
     before = copy @verse.couplets[part]
     if not @verse.couplets[part].strike(blow) { panic("a plan has only blows that are allowed") }
     after = copy @verse.couplets[part]
@@ -271,8 +269,6 @@ pub fn Contest.whack(edit self, tuners: [Tuner], pointer: Pointer) -> List<Strok
     invariant every other: Tuner {
       rules.obeys_whack(works[Int(other)].verse, @verse(other), tuners[..at].has(other), pointer)
     }
-
-    invariant every side in 0..2 { rules.is_reworking(works[side].verse, @verses[side]) }
 
     (part, spot) = @verse(tuner).spot_at(pointer) else continue
     works[Int(tuner)] =

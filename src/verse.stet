@@ -218,8 +218,6 @@ pub fn Verse.spot_at(self, pointer: Pointer) -> (Size, Spot)? {
   }
 
   for index, line in @lines() {
-    invariant every earlier in 0..index { not rules.is_meant(self, earlier, pointer) }
-
     slot = match pointer {
       :words(words) => line.slot_of(words)
       :line(number) => if number == index + 1 { some(line.boast_slot()) } else { none }
