@@ -33,6 +33,9 @@ SPEC.md is a brief, so these are our readings of it. Each could be changed.
   where the rhyme or the meter calls for that, or where they'd repeat the words that were pointed
   at or the other line's boast. The tuner steers clear of those words, but may still need them.
 - A whack at both tuners is refused if either one who has the spot can't change it.
+- A refused order leaves no trace: the evening goes on as if it had never been given.
+- An answer uses the retort that was written for the boast. A spare one, such as "that note has gone
+  stale", comes in only when a whack or a kept word leaves no other way.
 - The quotation in an answer can't be whacked. Later rounds rework only the label's couplet.
 - A tuner whose kept words leave nothing to change sits the round out.
 - There are no ties, and no last drum. The evening ends at `quit`, or at the end of the input.

@@ -40,25 +40,48 @@ couplet that best suits a tuner's taste, and plan.stet orders the blows that lea
 contest.stet holds the judge's rules, and yard.stet and show.stet tell the story.
 
 ## What's proved, and what isn't
+The claims take the rules' meaning from src/rules.stet, which is kept apart from the code.
+
 **Proved**
 - A blow changes the words in one slot of its couplet, to one of the grammar's choices for that
   slot, and leaves the other slots alone.
-- Once a couplet is keeping a word and has it, no blow removes it.
 - The meter check accepts just the lines with four beats, three syllables apart, that have at most
   two syllables before the first beat and one after the last.
-- No word counts as a rhyme for itself.
-- A refused `keep` or `whack` leaves both verses as they were.
-- A winner can be named exactly when a round has been played on the drum.
+- The rhyme check accepts just the last words that the stock gives the same sound and different
+  onsets, so no word rhymes with itself.
+- The label check accepts a line just when more than half of its warning's words survive outside
+  its boast and its aside, and the first two lines are always held to the warnings on this drum.
+- A couplet counts as finished exactly when it passes those three checks, has a boast in each line
+  and has its kept words.
+- Kept words add up until the verdict. In both verses, each is held by a couplet from which no blow
+  can remove it. A new word that both tuners already sing is never refused.
+- A whack goes to the first line that has the words or the number, and to a slot that holds one of
+  those words, or the line's boast. It leaves alone a tuner who wasn't asked, or lacks the spot.
+- A whack is refused as too early, or as pointing at nothing, exactly when that's so.
+- A refused `keep`, `whack` or verdict changes nothing in the contest, not even its random choices.
+- A winner can be named exactly when a round has been played on the drum, and gains one point.
+- On the next drum only the loser has a second couplet, which can't be finished without quoting one
+  of the boasts in the winning verse's first couplet.
 
-**Checked every time the verses change.** After each round, `keep` and `whack`, both verses are
-checked for rhyme, meter, enough of the label and every kept word, and the program would stop sooner
-than offer one that failed. It's proved that there's no way round that check.
+**Checked as it runs.** A search finds the verses, and isn't proved. Its answers are checked, and
+the program would stop sooner than offer one that failed. It's proved that there's no way round
+either check:
+- Once a drum has had a round, both verses are finished and have every kept word, after each round,
+  `keep` and `whack`.
+- After a whack, the words at the spot have changed for every tuner who was asked and had it. So if
+  one of them can't change it, the whole whack is refused.
 
 **Only tested**
-- That the checks for rhyme and for enough of the label are the right ones.
-- That the tuners find a verse for every label, and an answer for every boast.
-- That a whack changes the spot that you pointed at, and that the loser quotes the winner.
-- That what's printed matches the blows. A test follows whole evenings from the text alone.
+- That the tuners find a verse for every label and an answer for every boast, and so that those
+  checks never stop the program.
+- That a word or a whack is refused only if the search has no verse for it. On small grammars, the
+  search is compared with trying every line.
+- That an answer uses the retort that was written for the boast, and the rest of the tuners' taste:
+  steering clear of whacked words, sparing other phrases, and seldom repeating or borrowing a boast.
+- That the stock and the judge's typing are read correctly. The proofs take a phrase's words and
+  stresses, a warning's words, a word's rhyme and which boast a phrase holds as they were read.
+- That what's printed matches the blows and the verses. A test follows whole evenings from the text
+  alone, and checks the rhyme, meter, label, kept words, whacks, answers and score.
 - That the stock's syllables agree with their spelling, and its stresses with each other.
 
 Whether the stock's rhymes and stresses sound right, and whether its jokes keep to workmanship and

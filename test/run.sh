@@ -5,6 +5,8 @@ set -eu
 # The example in README.md.
 printf '\nkeep thunder\nwhack ivy 1\nivy\n\nquit\n' | "$PROGRAM" --seed 1 > out
 grep -q '^Both must keep: "thunder"' out
+grep -q '^    The liquids explode, and my bass is pure thunder.$' out
+grep -q "^    You're nothing but thunder; all liquids explode.$" out
 grep -q "^Fitz hasn't forgotten the last drum" out
 grep -q '^The hammers go quiet. Fitz 0, Ivy 1.' out
 
