@@ -50,7 +50,8 @@ The claims take the rules' meaning from src/rules.stet, which is kept apart from
 - The rhyme check accepts just the last words that the stock gives the same sound and different
   onsets, so no word rhymes with itself.
 - The label check accepts a line just when more than half of its warning's words survive outside
-  its boast and its aside, and the first two lines are always held to the warnings on this drum.
+  its boast and its aside, or it has no warning, as in an answer. The first two lines are always
+  held to the warnings on this drum.
 - A couplet counts as finished exactly when it passes those three checks, has a boast in each line
   and has its kept words.
 - Kept words add up until the verdict. In both verses, each is held by a couplet from which no blow
