@@ -294,3 +294,9 @@ test "any line at all gets an answer, and no control character is echoed" (
     expect not passages.is_empty() and passages.all(passage => not passage.has(0x1b))
   }
 }
+
+test "a question mark doesn't call a round" {
+  var yard = Yard(1)
+  _ = yard.hear("")
+  expect yard.hear("?")[0] == show.not_understood and yard.contest.rounds == 1
+}
