@@ -300,3 +300,17 @@ test "a question mark doesn't call a round" {
   _ = yard.hear("")
   expect yard.hear("?")[0] == show.not_understood and yard.contest.rounds == 1
 }
+
+// An order can't be taken back, so it mustn't be given by accident.
+test "a line that has no letter in it, and isn't blank, changes nothing" (drawn: [u8; 3]) {
+  marks = "!\"#$%&'()*+,-./:;<=>?@[\\]^_`\{|}~0‘’“”…".char_list()
+  var yard = Yard(1)
+  before = yard.hear("show")
+  for first in marks {
+    rest = drawn.map(at => "{marks[Int(at) % marks.size]}")
+    for line in ["{first}", " {first}{rest.join("")}", "{first} {rest.join(" ")} "] {
+      _ = yard.hear(line)
+      expect (line, yard.hear("show")) == (line, before)
+    }
+  }
+}
