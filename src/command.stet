@@ -14,9 +14,11 @@ pub type Command =
 
 // Case and punctuation don't matter, so a word can be pasted straight from a verse.
 pub fn parse(line: Str) -> Command? {
+  if line.is_blank() { return :round }
+
   words = phrase.words_of(line.replace("’", "'"))
   match words.map(word => word[..]) {
-    [] | ["go"] => :round
+    ["go"] => :round
     ["keep", word] => :keep(word)
     ["whack", ..] => parse_whack(words[1..])
     ["show"] => :show
@@ -38,7 +40,7 @@ fn parse_whack(words: [Text]) -> Command? {
   :whack(tuners, :words(rest.list()))
 }
 
-expect parse("") == :round and parse("  Go! ") == :round
+expect parse("") == :round and parse(" \t") == :round and parse("  Go! ") == :round
 expect parse("Ivy") == :winner(:ivy) and parse("winner fitz") == :winner(:fitz)
 expect parse("Fitz wins.") == :winner(:fitz)
 expect parse("winner nobody") is none and parse("sing") is none
