@@ -314,3 +314,8 @@ test "a line that has no letter in it, and isn't blank, changes nothing" (drawn:
     }
   }
 }
+
+test "a word in single quotes can be kept" {
+  var yard = Yard(1)
+  expect yard.hear("keep 'thunder'")[0] == show.keeping("thunder")
+}
