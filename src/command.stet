@@ -49,3 +49,19 @@ expect parse("whack Ivy my tenor") == :whack([:ivy], :words(["my", "tenor"]))
 expect parse("whack Fitz's line 2") == :whack([:fitz], :line(2))
 expect parse("whack 1") == :whack([:fitz, :ivy], :line(1))
 expect parse("whack") is none and parse("whack ivy") is none
+
+test "the marks around the judge's words make no difference" {
+  (open, close) = each(("\"", "\""), ("'", "'"), ("“", "”"), ("‘", "’"), ("[", "]"), ("(", ")"))
+  stop = each("", ".", "!")
+  (order, words) = each(
+    ("keep", "thunder"),
+    ("keep", "won't"),
+    ("keep", "won’t"),
+    ("whack ivy", "my pan's in fine fettle"),
+    ("whack", "2"),
+    ("winner", "ivy"),
+  )
+  plain = parse("{order} {words}") else panic("the plain order is understood")
+  expect parse("{order} {open}{words}{close}{stop}") == plain
+  expect parse("{order} {open}{words}{stop}{close}") == plain
+}
