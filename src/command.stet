@@ -16,7 +16,7 @@ pub type Command =
 pub fn parse(line: Str) -> Command? {
   if line.is_blank() { return :round }
 
-  words = phrase.words_of(line.replace("’", "'"))
+  words = phrase.words_of(with_straight_quotes(line))
   match words.map(word => word[..]) {
     ["go"] => :round
     ["keep", word] => :keep(word)
@@ -27,6 +27,10 @@ pub fn parse(line: Str) -> Command? {
     [name] | ["winner", name] | [name, "wins"] => :winner(try Tuner.from_name(name))
     else => none
   }
+}
+
+fn with_straight_quotes(line: Str) -> Text {
+  line.replace("‘", "'").replace("’", "'").replace("“", "\"").replace("”", "\"")
 }
 
 // With no name, the whack is for both tuners.

@@ -8,7 +8,7 @@ pub data Phrase {
   stresses: List<Bool> = [],  // one for each syllable, and true where it takes a beat
 }
 
-const punctuation = ascii_set(",;:.!?\"[]")
+const punctuation = ascii_set(",;:.!?\"'[]()")
 const pauses = ascii_set(",;")
 
 // Returns the words of a text, in the form in which words are compared.
