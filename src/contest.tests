@@ -264,3 +264,14 @@ test "a later round mostly finds a new rhyme" {
 }
 
 fn sound_of(line: Line) -> Int? { rhyme.ending_of(try line.last_word())?.sound }
+
+test "a tuner whose kept word pins one boast drops the other" {
+  var contest = Contest(117)
+  _ = contest.play_round()
+  _ = contest.keep("street")
+  for _ in 0..4 {
+    before = boasts_sung(contest, :ivy)
+    _ = contest.play_round()
+    expect before.any(boast => not boasts_sung(contest, :ivy).has(boast))
+  }
+}
