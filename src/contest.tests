@@ -275,3 +275,36 @@ test "a tuner whose kept word pins one boast drops the other" {
     expect before.any(boast => not boasts_sung(contest, :ivy).has(boast))
   }
 }
+
+// A whack at a line's number drops its boast, so it shows whether the boast can go.
+fn can_drop_a_boast(contest: Contest, tuner: Tuner) -> Bool {
+  [1, 2].any(number => {
+    var trial = contest
+    _ = trial.whack([tuner], :line(number)) catch _ { return false }
+    true
+  })
+}
+
+test "in a later round a tuner drops a boast, or else has none that can go and strikes no blow" (
+  seed: u32,
+  drawn: [u8; 3],
+) {
+  set_time_limit(120s)
+  var contest = Contest(seed)
+  _ = contest.play_round()
+  for turn, which in drawn {
+    // A line's last words are the likeliest to pin its boast.
+    words = contest.verses[Int(which) % 2].lines()[turn % 2].words()
+    _ = contest.keep(words[words.size - 1 - Int(which) / 2 % 3]) catch _ {}
+
+    before = copy contest
+    strokes = contest.play_round()
+    for tuner in Tuner.all {
+      if can_drop_a_boast(before, tuner) {
+        expect boasts_sung(before, tuner).any(boast => not boasts_sung(contest, tuner).has(boast))
+      } else {
+        expect strokes.all(stroke => stroke.tuner != tuner)
+      }
+    }
+  }
+}
