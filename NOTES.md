@@ -37,5 +37,5 @@ SPEC.md is a brief, so these are our readings of it. Each could be changed.
 - An answer uses the retort that was written for the boast. A spare one, such as "that note has gone
   stale", comes in only when a whack or a kept word leaves no other way.
 - The quotation in an answer can't be whacked. Later rounds rework only the label's couplet.
-- A tuner whose kept words leave nothing to change sits the round out.
+- In a later round each tuner drops a boast. One whose kept words need both boasts sits it out.
 - There are no ties, and no last drum. The evening ends at `quit`, or at the end of the input.

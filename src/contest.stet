@@ -150,7 +150,7 @@ fn Contest.accept(edit self, works: [Work; 2], kept: List<Text>) -> List<Stroke>
 }
 
 // In the first round each tuner beats the label into a verse. In each later one, they drop a boast
-// for a better one, on a new rhyme if they can.
+// for a better one, on a new rhyme if they can, and sit it out if neither boast can go.
 pub fn Contest.play_round(edit self) -> List<Stroke> {
   claim @rounds == old @rounds + 1 and @kept == old @kept
 
@@ -170,14 +170,14 @@ fn Contest.round_work(edit self, tuner: Tuner) -> Work {
     invariant rules.is_reworking(work.verse, @verse(tuner))
 
     couplet = copy work.verse.couplets[part]
-    var taste = @mood.taste(tuner, couplet), first = plan.opening_spot
-    if @is_hammered() {
+    taste = @mood.taste(tuner, couplet)
+    blows = if @is_hammered() {
       line = @mood.rng.below(2)
-      taste.tire_of(couplet, line)
-      first = Spot { line, slot: couplet.lines[line].boast_slot() }
+      plan.drop_boast(couplet, taste, line) else plan.drop_boast(couplet, taste, 1 - line) else []
+    } else {
+      plan.finish(couplet, taste) else panic("a word is kept only if it can be")
     }
 
-    blows = plan.finish(couplet, taste, first) else panic("a word is kept only if it can be")
     work.hammer(part, blows, edit @mood.heard)
   }
 

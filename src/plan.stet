@@ -6,7 +6,7 @@ import ./taste { Taste }
 import ./verse { Blow, Couplet, Line, LineIndex, Spot }
 
 // The small print is the first thing to go.
-pub const opening_spot = Spot { line: 0, slot: :aside }
+const opening_spot = Spot { line: 0, slot: :aside }
 
 // Returns the couplet after these blows, or none if one of them isn't allowed.
 pub fn after(couplet: Couplet, blows: [Blow]) -> Couplet? {
@@ -32,6 +32,12 @@ pub fn finish(couplet: Couplet, taste: Taste, first: Spot = opening_spot) -> Lis
   }
 
   blows
+}
+
+// Returns blows that finish the couplet again without this line's boast, or none if it can't go.
+pub fn drop_boast(couplet: Couplet, take taste: Taste, line: LineIndex) -> List<Blow>? {
+  taste.tire_of(couplet, line)
+  finish(couplet, taste, Spot { line, slot: couplet.lines[line].boast_slot() })
 }
 
 // The blows from a couplet to its target. A blow that would lose a kept word waits until another

@@ -65,21 +65,23 @@ fn Taste.discourage(
   }
 }
 
-// Has the tuner look for a new boast in this line, and a new sound to end it on.
+// Rules out this line's boast, and has the tuner look for a new sound to end the line on.
 pub fn Taste.tire_of(edit self, couplet: Couplet, line: LineIndex) {
-  boast = couplet.lines[line].boast()
+  @rule_out(couplet, couplet.lines[line].boast() else panic("a finished line has a boast"))
   sound = last_sound(couplet.lines[line].words())
-  @discourage(couplet, line, 1_000_000, choice => choice.boast == boast)
   @discourage(couplet, line, 80, choice => last_sound(choice.phrase.words) == sound)
 }
 
-// Rules out what stands at a spot. If it's a boast, it can't come back with another link or in
-// another slot. The tuner also steers clear of the words that the judge pointed at.
+// Rules out what stands at a spot. The tuner also steers clear of the words that the judge pointed
+// at.
 pub fn Taste.reject(edit self, couplet: Couplet, spot: Spot, words: [Text]) {
   @merits[spot.line][Int(spot.slot)][couplet.lines[spot.line].pick(spot.slot)] = none
   @discourage(couplet, spot.line, 100, choice => words.any(word => choice.phrase.words.has(word)))
+  if couplet.choice(spot).boast is some(boast) { @rule_out(couplet, boast) }
+}
 
-  boast = couplet.choice(spot).boast else return
+// The boast can't come back with another link, or in another slot.
+fn Taste.rule_out(edit self, couplet: Couplet, boast: Size) {
   for index, line in couplet.lines {
     for slot in Slot.all {
       for pick, choice in line.form.choices_in(slot) {
