@@ -308,3 +308,26 @@ test "in a later round a tuner drops a boast, or else has none that can go and s
     }
   }
 }
+
+// Fitz has "ring" in line 1 and "comb" in line 2. To sing "will" as he does, Ivy has to move each
+// of those words to her other line, without losing either on the way.
+test "a word is kept though the boasts have to change places for it" {
+  var contest = Contest(2448)
+  _ = contest.keep("keep")
+  _ = contest.play_round()
+  _ = contest.keep("comb")
+  _ = contest.whack([:ivy], :words(["foam"]))
+  _ = contest.keep("ring")
+  expect contest.verse(:fitz).has_word("will")
+  _ = contest.keep("will")
+  expect both_have(contest, "will")
+}
+
+test "a whack lands though the boasts have to change places for it" {
+  var contest = Contest(675)
+  for word in ["leak", "to"] { _ = contest.keep(word) }
+  _ = contest.play_round()
+  for word in ["your", "speak", "is"] { _ = contest.keep(word) }
+  _ = contest.whack([:ivy], :words(["style"]))
+  expect not contest.verse(:ivy).has_word("style")
+}
