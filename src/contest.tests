@@ -331,3 +331,23 @@ test "a whack lands though the boasts have to change places for it" {
   _ = contest.whack([:ivy], :words(["style"]))
   expect not contest.verse(:ivy).has_word("style")
 }
+
+// Both tuners have the same grammar, so a verse that one of them sings is open to the other.
+test "no word or whack is refused where the rival's verse shows how it's done" (
+  seed: u32,
+  model: Tuner,
+) {
+  set_time_limit(120s)
+  var contest = Contest(seed), rng = random.new(seed)
+  _ = contest.play_round()
+  var words = Set.of(contest.verse(model).lines().flat_map(line => line.words())).keys()
+  rng.shuffle(edit words)
+  for word in words {
+    expect contest.keep(word) succeeds
+
+    line = rng.below(2)
+    if not boasts_sung(contest, model).has(boasts_sung(contest, model.rival())[line]) {
+      expect contest.whack([model.rival()], :line(line + 1)) succeeds
+    }
+  }
+}
