@@ -41,16 +41,67 @@ pub fn drop_boast(couplet: Couplet, take taste: Taste, line: LineIndex) -> List<
 }
 
 // The blows from a couplet to its target. A blow that would lose a kept word waits until another
-// has worked the word in elsewhere. Returns none if two kept words are in each other's way.
+// has worked the word in elsewhere. Where such blows wait for each other, one takes a detour.
+// Returns none if none of them can.
 fn route(couplet: Couplet, target: [Line; 2], first: Spot) -> List<Blow>? {
-  var waiting = differences(couplet, target, first), struck = couplet, blows = List<Blow>()
-  while not waiting.is_empty() {
-    blow = waiting.remove(try waiting.find_where(next => struck.allows(next)))
-    _ = struck.strike(blow)
-    blows.push(blow)
+  var struck = couplet, blows = List<Blow>()
+  loop {
+    waiting = differences(struck, target, first)
+    if waiting.is_empty() { return blows }
+
+    next: List<Blow> = if waiting.first_where(blow => struck.allows(blow)) is some(ready) {
+      [ready]
+    } else {
+      // A detour for a blow that only clears a slot could move the same words back and forth.
+      fillings = waiting.filter(blow => not is_clearing(blow, target))
+      try fillings.filter_map(blow => detour(struck, blow)).min_by(way => way.size)
+    }
+
+    for blow in next { _ = struck.strike(blow) }
+    blows += next
+  }
+}
+
+// Works the kept words that a blow would lose into empty slots, and then strikes it. Returns none
+// if there's no room for them.
+fn detour(couplet: Couplet, blow: Blow) -> List<Blow>? {
+  var struck = couplet, blows = List<Blow>()
+  while not struck.allows(blow) {
+    shelter = try best_shelter(struck, words_lost(struck, blow))
+    _ = struck.strike(shelter)
+    blows.push(shelter)
   }
 
-  blows
+  blows + [blow]
+}
+
+fn words_lost(couplet: Couplet, blow: Blow) -> List<Text> {
+  var lines = couplet.lines
+  lines[blow.spot.line].picks[Int(blow.spot.slot)] = blow.pick
+  couplet.kept.filter(word => couplet.has_word(word) and not lines.any(line => line.has_word(word)))
+}
+
+// The blow at an empty slot that brings in the most of these words, if any brings in one.
+fn best_shelter(couplet: Couplet, words: [Text]) -> Blow? {
+  var best: Blow? = none, most = 0
+  for index, line in couplet.lines {
+    for slot in Slot.all {
+      if not line.choice(slot).phrase.is_empty() { continue }
+      for pick, choice in line.form.choices_in(slot) {
+        count = words.count(word => choice.phrase.words.has(word))
+        if count > most {
+          best = Blow { spot: Spot { line: index, slot }, pick }
+          most = count
+        }
+      }
+    }
+  }
+
+  best
+}
+
+fn is_clearing(blow: Blow, target: [Line; 2]) -> Bool {
+  target[blow.spot.line].choice(blow.spot.slot).phrase.is_empty()
 }
 
 // A tuner settles one line and then brings the other into rhyme, and clears each of what has to go
@@ -65,8 +116,7 @@ fn differences(couplet: Couplet, target: [Line; 2], first: Spot) -> List<Blow> {
   }
 
   blows.sorted_by(blow => {
-    is_clearing = target[blow.spot.line].choice(blow.spot.slot).phrase.is_empty()
-    (blow.spot != first, blow.spot.line != first.line, not is_clearing)
+    (blow.spot != first, blow.spot.line != first.line, not is_clearing(blow, target))
   })
 }
 

@@ -319,3 +319,13 @@ test "a word in single quotes can be kept" {
   var yard = Yard(1)
   expect yard.hear("keep 'thunder'")[0] == show.keeping("thunder")
 }
+
+test "a detour keeps the rules at every blow" {
+  var yard = Yard(2448), spectator = Spectator {}
+  spectator.watch(yard.open())
+  for line in ["keep keep", "", "keep comb", "whack ivy foam", "keep ring", "keep will"] {
+    spectator.watch(yard.hear(line))
+  }
+
+  expect spectator.kept.has("will")
+}
