@@ -42,7 +42,7 @@ pub fn drop_boast(couplet: Couplet, take taste: Taste, line: LineIndex) -> List<
 
 // The blows from a couplet to its target. A blow that would lose a kept word waits until another
 // has worked the word in elsewhere. Where such blows wait for each other, one takes a detour.
-// Returns none if none of them can.
+// Returns none if there's no room for one.
 fn route(couplet: Couplet, target: [Line; 2], first: Spot) -> List<Blow>? {
   var struck = couplet, blows = List<Blow>()
   loop {
@@ -57,9 +57,13 @@ fn route(couplet: Couplet, target: [Line; 2], first: Spot) -> List<Blow>? {
       try fillings.filter_map(blow => detour(struck, blow)).min_by(way => way.size)
     }
 
-    for blow in next { _ = struck.strike(blow) }
+    for blow in next { land(edit struck, blow) }
     blows += next
   }
+}
+
+fn land(edit couplet: Couplet, blow: Blow) {
+  if not couplet.strike(blow) { panic("a route has only blows that are allowed") }
 }
 
 // Works the kept words that a blow would lose into empty slots, and then strikes it. Returns none
@@ -68,7 +72,7 @@ fn detour(couplet: Couplet, blow: Blow) -> List<Blow>? {
   var struck = couplet, blows = List<Blow>()
   while not struck.allows(blow) {
     shelter = try best_shelter(struck, words_lost(struck, blow))
-    _ = struck.strike(shelter)
+    land(edit struck, shelter)
     blows.push(shelter)
   }
 
