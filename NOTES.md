@@ -10,6 +10,17 @@ SPEC.md is a brief, so these are our readings of it. Each could be changed.
   warning's own line. Small print, such as "please" or "at all times", doesn't count.
 - **How does a verse answer back?** It gains a second couplet, which quotes a boast from the
   winning verse, and puts it down on the same rhyme.
+- **What is a spot?** The whole phrase that holds the longest of the words pointed at. About one
+  whack in seven at a single word leaves that word standing, mostly because the label needs it: a
+  whack at "do" turns "Do not puncture your pride" into "Do not puncture your pan". Such a whack
+  could be refused instead.
+- **Is "for" or "and" a spot of its own?** No, a link is part of its boast. A whack at it drops the
+  boast, and is refused if a kept word needs that boast. It could change just the link instead.
+- **May a kept word move between the loser's two couplets?** No, it stays in the one that took it.
+  So a whack there can be refused even though the other couplet has the word too.
+- **May the tuners repeat themselves, or each other?** Only a couplet's two boasts have to differ.
+  About one answer in a hundred repeats a boast from the same verse, and kept words can drive both
+  tuners to the very same couplet. Ruling these out would mean more refusals.
 
 ## Rules that must always hold
 1. A verse that I'm asked to judge always rhymes and scans.
@@ -25,8 +36,9 @@ SPEC.md is a brief, so these are our readings of it. Each could be changed.
 - Words that only repeat a sound, such as "ignite" and "tonight", don't rhyme.
 - Kept words add up, can't be taken back, and last for one drum. A word is kept just as it's
   spelled, so "pan's" doesn't keep "pan".
-- Any word in the tuners' stock may be kept, even before the first round. A tuner who lacks it works
-  it in at once, and borrows the rival's boast if need be.
+- Any word that the tuners could sing on this label may be kept, even before the first round. A
+  tuner who lacks it works it in at once, and borrows the rival's boast if need be.
+- A tuner who has to move a kept word may sing it in a spare place for a few blows.
 - A word is refused if the tuners can't both fit it in beside those already kept. That includes a
   word that only an answer can use, such as "panyard".
 - A whack goes to the first place in the verse where the words stand. It may cost other phrases too,
@@ -38,4 +50,6 @@ SPEC.md is a brief, so these are our readings of it. Each could be changed.
   stale", comes in only when a whack or a kept word leaves no other way.
 - The quotation in an answer can't be whacked. Later rounds rework only the label's couplet.
 - In a later round each tuner drops a boast. One whose kept words need both boasts sits it out.
+- Case, quotes, brackets and stops don't matter in an order. A line of marks alone, such as "?",
+  isn't one.
 - There are no ties, and no last drum. The evening ends at `quit`, or at the end of the input.

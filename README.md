@@ -69,14 +69,17 @@ the program would stop sooner than offer one that failed. It's proved that there
 either check:
 - Once a drum has had a round, both verses are finished and have every kept word, after each round,
   `keep` and `whack`.
-- After a whack, the words at the spot have changed for every tuner who was asked and had it. So if
-  one of them can't change it, the whole whack is refused.
+- After a whack, the phrase at the spot has changed for every tuner who was asked and had it, though
+  the new one may still hold the judge's words. So if one of them can't change it, the whole whack
+  is refused.
 
 **Only tested**
 - That the tuners find a verse for every label and an answer for every boast, and so that those
   checks never stop the program.
-- That a word or a whack is refused only if the search has no verse for it. On small grammars, the
-  search is compared with trying every line.
+- That a word or a whack is refused only if there's no verse for it. On small grammars, the search
+  is compared with trying every line. On the full one, a tuner has to take any word or whack for
+  which the rival's verse would do.
+- That a later round drops a boast from each verse that has one to spare.
 - That an answer uses the retort that was written for the boast, and the rest of the tuners' taste:
   steering clear of whacked words, sparing other phrases, and seldom repeating or borrowing a boast.
 - That the stock and the judge's typing are read correctly. The proofs take a phrase's words and
