@@ -11,7 +11,7 @@ SPEC.md is a brief, so these are our readings of it. Each could be changed.
 - **How does a verse answer back?** It gains a second couplet, which quotes a boast from the
   winning verse, and puts it down on the same rhyme.
 - **What is a spot?** The whole phrase that holds the longest of the words pointed at. About one
-  whack in seven at a single word leaves that word standing, mostly because the label needs it: a
+  whack in six at a single word leaves that word standing, mostly because the label needs it: a
   whack at "do" turns "Do not puncture your pride" into "Do not puncture your pan". Such a whack
   could be refused instead.
 - **Is "for" or "and" a spot of its own?** No, a link is part of its boast. A whack at it drops the
