@@ -1,26 +1,7 @@
 # Notes
 
 ## Open questions
-SPEC.md is a brief, so these are our readings of it. Each could be changed.
-- **What is a round?** A round lasts until both tuners have a finished verse. The judge may call for
-  any number of them on one drum, and may name the winner after any of them.
-- **What scans?** The meter of the brief's example: four beats, with two light syllables between
-  one beat and the next, up to two before the first, and up to one after the last.
-- **How much of the label is enough?** More than half of the words of each warning, in that
-  warning's own line. Small print, such as "please" or "at all times", doesn't count.
-- **How does a verse answer back?** It gains a second couplet, which quotes a boast from the
-  winning verse, and puts it down on the same rhyme.
-- **What is a spot?** The whole phrase that holds the longest of the words pointed at. About one
-  whack in six at a single word leaves that word standing, mostly because the label needs it: a
-  whack at "do" turns "Do not puncture your pride" into "Do not puncture your pan". Such a whack
-  could be refused instead.
-- **Is "for" or "and" a spot of its own?** No, a link is part of its boast. A whack at it drops the
-  boast, and is refused if a kept word needs that boast. It could change just the link instead.
-- **May a kept word move between the loser's two couplets?** No, it stays in the one that took it.
-  So a whack there can be refused even though the other couplet has the word too.
-- **May the tuners repeat themselves, or each other?** Only a couplet's two boasts have to differ.
-  About one answer in a hundred repeats a boast from the same verse, and kept words can drive both
-  tuners to the very same couplet. Ruling these out would mean more refusals.
+None.
 
 ## Rules that must always hold
 1. A verse that I'm asked to judge always rhymes and scans.
@@ -32,6 +13,14 @@ SPEC.md is a brief, so these are our readings of it. Each could be changed.
 7. The tuners mock only each other's workmanship and vanity.
 
 ## Other rules
+- A round lasts until both tuners have a finished verse. The judge may call for any number of them
+  on one drum, and may name the winner after any of them.
+- A line scans in the meter of the brief's example: four beats, with two light syllables between one
+  beat and the next, up to two before the first, and up to one after the last.
+- Enough of the label is more than half of the words of each warning, in that warning's own line.
+  Small print, such as "please" or "at all times", doesn't count.
+- A verse answers back in a second couplet, which quotes a boast from the winning verse, and puts it
+  down on the same rhyme.
 - Every finished line has a boast in it, as well as its warning.
 - Words that only repeat a sound, such as "ignite" and "tonight", don't rhyme.
 - Kept words add up, can't be taken back, and last for one drum. A word is kept just as it's
@@ -39,8 +28,14 @@ SPEC.md is a brief, so these are our readings of it. Each could be changed.
 - Any word that the tuners could sing on this label may be kept, even before the first round. A
   tuner who lacks it works it in at once, and borrows the rival's boast if need be.
 - A tuner who has to move a kept word may sing it in a spare place for a few blows.
+- A kept word stays in the couplet that took it, so a whack there can be refused even though the
+  loser's other couplet has the word too.
+- Kept words may drive both tuners to the very same couplet.
 - A word is refused if the tuners can't both fit it in beside those already kept. That includes a
   word that only an answer can use, such as "panyard".
+- A spot is the whole phrase that holds the longest of the words pointed at.
+- A link, such as "for" or "and", is part of its boast. A whack at it drops the boast, and is
+  refused if a kept word needs that boast.
 - A whack goes to the first place in the verse where the words stand. It may cost other phrases too,
   where the rhyme or the meter calls for that, or where they'd repeat the words that were pointed
   at or the other line's boast. The tuner steers clear of those words, but may still need them.

@@ -78,7 +78,8 @@ either check:
   checks never stop the program.
 - That a word or a whack is refused only if there's no verse for it. On small grammars, the search
   is compared with trying every line. On the full one, a tuner has to take any word or whack for
-  which the rival's verse would do. NOTES.md's open questions give two cases that are still refused.
+  which the rival's verse would do. NOTES.md gives two cases that are refused all the same: a link
+  whose boast is needed, and a kept word that would have to change couplets.
 - That a later round drops a boast from each verse that has one to spare.
 - That an answer uses the retort that was written for the boast, and the rest of the tuners' taste:
   steering clear of whacked words, sparing other phrases, and seldom repeating or borrowing a boast.
