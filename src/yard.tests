@@ -329,3 +329,46 @@ test "a detour keeps the rules at every blow" {
 
   expect spectator.kept.has("will")
 }
+
+// What's printed for the last of these orders.
+fn reply_to(seed: Int, orders: [Text]) -> List<Text> {
+  var yard = Yard(seed), passages = yard.open()
+  for order in orders { passages = yard.hear(order) }
+  passages
+}
+
+// The verses come last, but for the prompt.
+fn verses_in(passages: [Text]) -> Text { passages[passages.size - 2] }
+
+fn excuses_in(passages: [Text]) -> List<Text> {
+  passages.filter(passage => passage.contains("can't spare"))
+}
+
+test "a whacked word goes, though the rest of its line has to change too" {
+  passages = reply_to(58, ["", "whack fitz seals"])
+  fitz = verses_in(passages).split_text("\n\n")[1]
+  expect not words_of(fitz).has("seals") and excuses_in(passages) == []
+}
+
+test "a tuner who can't spare the whacked words says so, just before the verses" {
+  passages = reply_to(41, ["", "whack ivy slowly"])
+  expect passages[passages.size - 3] == "Ivy can't spare \"slowly\", and tunes around it."
+  expect verses_in(passages).contains("Open ears slowly; your head's twice its size.")
+
+  expect excuses_in(reply_to(13, ["", "whack drop"])) == [
+    "Fitz can't spare \"drop\", and tunes around it.",
+    "Ivy can't spare \"drop\", and tunes around it.",
+  ]
+  expect excuses_in(reply_to(13, ["", "keep drop", "whack fitz drop"]))
+    == ["Fitz can't spare \"drop\", and tunes around it."]
+  expect excuses_in(reply_to(1126, ["", "whack Ivy \"Do  NOT\""]))
+    == ["Ivy can't spare \"do not\", and tunes around it."]
+}
+
+test "no excuse is made for words that went, a line's number, a refused whack or show" {
+  expect excuses_in(reply_to(41, ["", "whack ivy up"])) == []
+  expect excuses_in(reply_to(41, ["", "whack ivy up", "whack fitz 2"])) == []
+  expect excuses_in(reply_to(1126, ["", "whack ivy do not", "show"])) == []
+  expect reply_to(11, ["", "keep wide", "keep pride", "whack ivy for"])[..1]
+    == ["Ivy can't change that without losing the verse, a kept word or a quote."]
+}
