@@ -1,4 +1,5 @@
 import ./boast { boasts }
+import ./model
 import ./phrase { Phrase }
 import ./rhyme
 import ./samples { texts }
@@ -348,6 +349,50 @@ test "no word or whack is refused where the rival's verse shows how it's done" (
     line = rng.below(2)
     if not boasts_sung(contest, model).has(boasts_sung(contest, model.rival())[line]) {
       expect contest.whack([model.rival()], :line(line + 1)) succeeds
+    }
+  }
+}
+
+// A contest on its second drum, where Fitz has an answer to make.
+fn second_drum(seed: Int) -> Contest {
+  var contest = Contest(seed)
+  _ = contest.play_round()
+  contest.name_winner(:ivy)
+  contest
+}
+
+// Up to `most` words that stand together in one of Fitz's lines.
+fn any_run(contest: Contest, most: Int, edit rng: random.Rng) -> List<Text> {
+  words = (rng.choice(contest.verse(:fitz).lines()) else panic("a verse has lines")).words()
+  words[rng.below(words.size)..].first_items(1 + rng.below(most)).list()
+}
+
+test "whacked words leave their line, unless no verse is without them" (seed: u32) {
+  set_time_limit(120s)
+  var contest = second_drum(seed), rng = random.new(seed)
+  _ = contest.play_round()
+  for turn in 0..12 {
+    if turn % 4 == 3 {
+      _ = contest.keep(any_run(contest, 1, edit rng)[0]) catch _ {}
+    }
+
+    words = any_run(contest, 1 + turn % 3, edit rng)
+    (part, spot) = contest.verse(:fitz).spot_at(:words(words)) else panic("the words are there")
+    before = copy contest.verse(:fitz).couplets[part]
+    _ = contest.whack([:fitz], :words(words)) catch _ {
+      expect model.whacked_pairs(before, spot, []) == []
+      continue
+    }
+
+    // A kept word needn't move to the other line.
+    if words is [word]
+        and before.kept.has(word)
+        and not before.lines[1 - spot.line].has_word(word) {
+      continue
+    }
+
+    if model.has_run(contest.verse(:fitz).couplets[part].lines[spot.line], words) {
+      expect (words, model.whacked_pairs(before, spot, words)) == (words, [])
     }
   }
 }

@@ -199,6 +199,26 @@ fn Spectator.check_whack(self, before: Spectator, named: Tuner?, aim: Aim, reply
   }
 }
 
+// A tuner says that a whacked word can't be spared just when it's still in its line.
+fn Spectator.check_excuses(self, before: Spectator, aim: Aim, passages: [Text]) {
+  var owed = List<Text>()
+  for tuner in Tuner.all {
+    side = Int(tuner)
+    if aim is :word(word)
+        and @lines[side] != before.lines[side]
+        and before.find(side, aim) is some((index, _))
+        and @lines[side][index].has(word) {
+      owed.push("{tuner.title} can't spare \"{word}\", and tunes around it.")
+    }
+  }
+
+  expect excuses_in(passages) == owed and passages[..passages.size - 2].ends_with(owed)
+}
+
+fn excuses_in(passages: [Text]) -> List<Text> {
+  passages.filter(passage => passage.contains("can't spare"))
+}
+
 fn Spectator.whack(edit self, edit yard: Yard, named: Tuner?, aim: Aim) {
   before = copy self
   target = match aim {
@@ -209,6 +229,7 @@ fn Spectator.whack(edit self, edit yard: Yard, named: Tuner?, aim: Aim) {
   passages = yard.hear("whack {named?.name else ""} {target}")
   @watch(passages)
   @check_whack(before, named, aim, passages[0])
+  @check_excuses(before, aim, passages)
 }
 
 // A later round leaves an answer alone, and a tuner who strikes no blow in it says so.
@@ -245,7 +266,7 @@ fn Spectator.judge(edit self, edit yard: Yard, step: Step) {
 
   // This would show a change that no blow announced, even after a refusal.
   standing = yard.hear("show")
-  expect standing[0].contains(" sings:") == @is_sung
+  expect standing[0].contains(" sings:") == @is_sung and excuses_in(standing) == []
   @watch(standing)
 }
 
@@ -339,10 +360,6 @@ fn reply_to(seed: Int, orders: [Text]) -> List<Text> {
 
 // The verses come last, but for the prompt.
 fn verses_in(passages: [Text]) -> Text { passages[passages.size - 2] }
-
-fn excuses_in(passages: [Text]) -> List<Text> {
-  passages.filter(passage => passage.contains("can't spare"))
-}
 
 test "a whacked word goes, though the rest of its line has to change too" {
   passages = reply_to(58, ["", "whack fitz seals"])
