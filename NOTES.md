@@ -11,6 +11,8 @@ None.
 5. When I demand a whack, that spot changes, or I'm told why it can't and nothing changes.
 6. The loser's next verse answers the verse that won.
 7. The tuners mock only each other's workmanship and vanity.
+8. After a whack at words, they have left that line, or I'm told that the tuner can't spare them,
+   and that's true.
 
 ## Other rules
 - A round lasts until both tuners have a finished verse. The judge may call for any number of them
@@ -38,7 +40,11 @@ None.
   refused if a kept word needs that boast.
 - A whack goes to the first place in the verse where the words stand. It may cost other phrases too,
   where the rhyme or the meter calls for that, or where they'd repeat the words that were pointed
-  at or the other line's boast. The tuner steers clear of those words, but may still need them.
+  at or the other line's boast.
+- The words pointed at leave their line, as a run in that order, if any verse that changes the spot
+  is without them. A kept word needn't move to the other line for that. Otherwise the phrase changes
+  around them, and `Ivy can't spare "slowly", and tunes around it.` comes just before the verses,
+  with Fitz's first. A line's number, a refused whack and `show` never print it.
 - A whack at both tuners is refused if either one who has the spot can't change it.
 - A refused order leaves no trace: the evening goes on as if it had never been given.
 - An answer uses the retort that was written for the boast. A spare one, such as "that note has gone

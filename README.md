@@ -28,8 +28,9 @@ blow at a time, and you judge.
 | `fitz` or `ivy` | name the winner. The loser answers back on the next drum |
 | `show`, `help`, `quit` | see the verses again, list all this, or leave |
 
-Brackets mark what each blow changed. On a terminal the blows land a second or so apart, unless you
-pass `--fast`. `--seed N` plays the same evening again, and this one has the verses above:
+Whacked words leave their line if they can, and otherwise the tuner tells you that they can't be
+spared. Brackets mark what each blow changed. On a terminal the blows land a second or so apart,
+unless you pass `--fast`. `--seed N` plays the same evening again, and this one has the verses above:
 
     printf '\nkeep thunder\nwhack ivy 1\nivy\n\nquit\n' | tmp/main --seed 1
 
@@ -58,6 +59,8 @@ The claims take the rules' meaning from src/rules.stet, which is kept apart from
   can remove it. A new word that both tuners already sing is never refused.
 - A whack goes to the first line that has the words or the number, and to a slot that holds one of
   those words, or the line's boast. It leaves alone a tuner who wasn't asked, or lacks the spot.
+- The check behind "can't spare" says yes exactly when the words pointed at still stand, together
+  and in order, in the line that was whacked. Printing its answer is only tested.
 - A whack is refused as too early, or as pointing at nothing, exactly when that's so.
 - A refused `keep`, `whack` or verdict changes nothing in the contest, not even its random choices.
 - A winner can be named exactly when a round has been played on the drum, and gains one point.
@@ -80,6 +83,8 @@ either check:
   is compared with trying every line. On the full one, a tuner has to take any word or whack for
   which the rival's verse would do. NOTES.md gives two cases that are refused all the same: a link
   whose boast is needed, and a kept word that would have to change couplets.
+- That a tuner can't spare words only if no verse that changes the spot is without them, or they're
+  a kept word that the other line lacks. A slow model of the full grammar says which verses there are.
 - That a later round drops a boast from each verse that has one to spare.
 - That an answer uses the retort that was written for the boast, and the rest of the tuners' taste:
   steering clear of whacked words, sparing other phrases, and seldom repeating or borrowing a boast.

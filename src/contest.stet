@@ -294,9 +294,8 @@ fn Contest.whack_work(
 
   var work = @idle(tuner)
   couplet = @verse(tuner).couplets[part]
-  var taste = mood.taste(tuner, couplet)
-  taste.reject(couplet, spot, if pointer is :words(words) { words } else { [] })
-  work.hammer(part, try plan.finish(couplet, taste, spot), edit mood.heard)
+  blows = try plan.whack(couplet, mood.taste(tuner, couplet), spot, pointer.words_meant())
+  work.hammer(part, blows, edit mood.heard)
   if work.verse.couplets[part].choice(spot).phrase.words == couplet.choice(spot).phrase.words {
     panic("a whack left its spot as it was")
   }

@@ -40,6 +40,24 @@ pub fn drop_boast(couplet: Couplet, take taste: Taste, line: LineIndex) -> List<
   finish(couplet, taste, Spot { line, slot: couplet.lines[line].boast_slot() })
 }
 
+// Returns blows that change a spot, or none if it can't change. If they can also take the words
+// that the judge pointed at out of its line, they do, whatever else that costs.
+pub fn whack(couplet: Couplet, take taste: Taste, spot: Spot, words: [Text]) -> List<Blow>? {
+  taste.reject(couplet, spot, words)
+  if not words.is_empty() and not is_kept_by_line(couplet, spot.line, words) {
+    var strict = copy taste
+    strict.ban(spot.line, words)
+    if finish(couplet, strict, spot) is some(blows) { return blows }
+  }
+
+  finish(couplet, taste, spot)
+}
+
+// Whether it's a kept word that could leave this line only by moving to the other.
+fn is_kept_by_line(couplet: Couplet, line: LineIndex, words: [Text]) -> Bool {
+  words is [word] and couplet.kept.has(word) and not couplet.lines[1 - line].has_word(word)
+}
+
 // The blows from a couplet to its target. A blow that would lose a kept word waits until another
 // has worked the word in elsewhere. Where such blows wait for each other, one takes a detour.
 // Returns none if there's no room for one.

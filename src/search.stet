@@ -33,6 +33,7 @@ fn candidates(couplet: Couplet, index: LineIndex, taste: Taste) -> List<Candidat
 
   openings
     .filter_map(opening => as_candidate(opening, couplet.kept))
+    .filter(candidate => taste.permits(index, candidate.line))
     .sorted_by(candidate => -candidate.merit)
 }
 

@@ -57,6 +57,10 @@ fn kept_words(contest: Contest) -> Text { contest.kept.map(word => quoted(word))
 
 pub fn keeping(word: Str) -> Text { "You chalk {quoted(word)} on both drums. It has to stay." }
 
+pub fn cannot_spare(tuner: Tuner, words: [Text]) -> Text {
+  "{tuner.title} can't spare {quoted(words.join(" "))}, and tunes around it."
+}
+
 // The label on the side of a drum.
 pub fn drum(contest: Contest) -> Text {
   rows = contest.label.warnings.map(warning => warning.text().upper_ascii())

@@ -13,12 +13,21 @@ pub fn Heard.new() -> Heard { Heard { counts: List.filled(boasts.size, 0) } }
 
 pub fn Heard.note(edit self, boast: Size) { @counts[boast] += 1 }
 
-// A merit for each pick, by line and slot. It's none for a pick that the tuner may not use.
-pub type Taste { merits: List<List<List<Int?>>> }
+pub type Taste {
+  merits: List<List<List<Int?>>>,      // by line, slot and pick. None if the tuner may not use it
+  banned: [List<Text>; 2] = [[], []],  // for each line, any words that mustn't stand together in it
+}
 
 pub fn Taste.merit(self, spot: Spot, pick: Size) -> Int? {
   @merits[spot.line][Int(spot.slot)][pick]
 }
+
+pub fn Taste.permits(self, index: LineIndex, line: Line) -> Bool {
+  @banned[index].is_empty() or line.slot_of(@banned[index]) is none
+}
+
+// Rules out any line that has these words together and in this order, even across slots.
+pub fn Taste.ban(edit self, index: LineIndex, words: [Text]) { @banned[index] = words.list() }
 
 // The whims are drawn afresh for every attempt, so the same label gives a different verse each
 // time.

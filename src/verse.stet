@@ -207,6 +207,11 @@ pub fn Verse.has_word(self, word: Text) -> Bool { @couplets.any(couplet => coupl
 // How the judge points at a weak spot. A line's number, from 1, stands for its boast.
 pub type Pointer = words(List<Text>) | line(Int)
 
+// There are none for a line's number.
+pub fn Pointer.words_meant(self) -> List<Text> {
+  if self is :words(words) { words } else { [] }
+}
+
 // Returns the first spot that the judge could mean, and the position of its couplet.
 pub fn Verse.spot_at(self, pointer: Pointer) -> (Size, Spot)? {
   claim match result {
@@ -227,4 +232,17 @@ pub fn Verse.spot_at(self, pointer: Pointer) -> (Size, Spot)? {
   }
 
   none
+}
+
+// Whether the words that the judge pointed at in an earlier verse are still in that line.
+pub fn Verse.still_has(self, pointer: Pointer, was: Verse) -> Bool {
+  require @couplets.size == was.couplets.size
+
+  claim result
+    == (pointer is :words(words)
+      and was.spot_at(pointer) is some((part, spot))
+      and rules.has_run(@couplets[part].lines[spot.line], words))
+
+  (part, spot) = was.spot_at(pointer) else return false
+  @couplets[part].lines[spot.line].slot_of(pointer.words_meant()) is not none
 }

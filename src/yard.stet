@@ -47,8 +47,13 @@ fn Yard.obey(edit self, order: Command) -> List<Text> {
       if strokes.is_empty() { opening } else { opening + @race(strokes) }
     }
     :whack(tuners, pointer) => {
+      before = copy @contest.verses
       strokes = @contest.whack(tuners, pointer)
-      @remarks(tuners.filter(tuner => has_struck(strokes, tuner)), :whacked) + @race(strokes)
+      excuses = tuners
+        .filter(tuner => @contest.verse(tuner).still_has(pointer, before[Int(tuner)]))
+        .map(tuner => show.cannot_spare(tuner, pointer.words_meant()))
+      @remarks(tuners.filter(tuner => has_struck(strokes, tuner)), :whacked)
+        + @race(strokes, excuses)
     }
     :winner(winner) => {
       @contest.name_winner(winner)
@@ -63,7 +68,8 @@ fn Yard.obey(edit self, order: Command) -> List<Text> {
 
 fn Yard.roll_in(edit self) -> List<Text> { [show.drum(@contest), @remark_from_either(:new_drum)] }
 
-fn Yard.race(edit self, strokes: [Stroke]) -> List<Text> {
+// The blows, and then any excuses for the verses that they made, and then the verses.
+fn Yard.race(edit self, strokes: [Stroke], excuses: [Text] = []) -> List<Text> {
   var passages = List<Text>()
   for at, stroke in strokes {
     if stroke.begins_answer() { passages.push(show.answering(stroke.tuner)) }
@@ -73,8 +79,7 @@ fn Yard.race(edit self, strokes: [Stroke]) -> List<Text> {
     }
   }
 
-  passages.push(show.standing(@contest))
-  passages
+  passages + excuses + [show.standing(@contest)]
 }
 
 // Who speaks up after a blow, if anyone does.

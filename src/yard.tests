@@ -382,6 +382,12 @@ test "a tuner who can't spare the whacked words says so, just before the verses"
     == ["Ivy can't spare \"do not\", and tunes around it."]
 }
 
+test "a kept word needn't move to the other line for a whack" {
+  passages = reply_to(9, ["", "keep of", "whack fitz of"])
+  expect excuses_in(passages) == ["Fitz can't spare \"of\", and tunes around it."]
+  expect verses_in(passages).contains("Try to keep upright; my hammer means trouble.")
+}
+
 test "no excuse is made for words that went, a line's number, a refused whack or show" {
   expect excuses_in(reply_to(41, ["", "whack ivy up"])) == []
   expect excuses_in(reply_to(41, ["", "whack ivy up", "whack fitz 2"])) == []
