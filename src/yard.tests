@@ -395,3 +395,8 @@ test "no excuse is made for words that went, a line's number, a refused whack or
   expect reply_to(11, ["", "keep wide", "keep pride", "whack ivy for"])[..1]
     == ["Ivy can't change that without losing the verse, a kept word or a quote."]
 }
+
+test "a loser doesn't sing the same boast in lines 2 and 4" {
+  verses = verses_in(reply_to(8, ["", "keep rust", "keep medals", "ivy", ""]))
+  expect verses.lower_ascii().count("your pan's held with tape") == 1
+}
