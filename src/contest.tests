@@ -396,3 +396,92 @@ test "whacked words leave their line, unless no verse is without them" (seed: u3
     }
   }
 }
+
+fn repeats(contest: Contest) -> Int {
+  sung = contest.verse(:fitz).lines().filter_map(line => line.boast())
+  sung.size - Set.of(sung).size
+}
+
+fn open_pairs(verse: Verse) -> List<List<[Size; 2]>> {
+  verse.couplets.map(couplet => model.boast_pairs(couplet, (_, _) => true))
+}
+
+fn fewest_repeats(verse: Verse) -> Int? {
+  pairs = open_pairs(verse)
+  model.fewest_repeats(pairs[0], pairs[1])
+}
+
+// Either couplet could have taken the word.
+fn check_keep(edit contest: Contest, word: Text) {
+  before = copy contest.verse(:fitz)
+  _ = contest.keep(word) catch _ { return }
+  if not contest.is_hammered() { _ = contest.play_round() }
+  if repeats(contest) == 0 { return }
+
+  expect repeats(contest)
+    == [0, 1]
+      .filter_map(part => {
+        var keeping = copy before
+        keeping.couplets[part].keep(word)
+        fewest_repeats(keeping)
+      })
+      .min()
+}
+
+// Getting rid of the judge's words comes first.
+fn check_whack(edit contest: Contest, pointer: Pointer) {
+  before = copy contest.verse(:fitz)
+  (part, spot) = before.spot_at(pointer) else panic("the spot is there")
+  _ = contest.whack([:fitz], pointer) catch _ {
+    expect model.whacked_pairs(before.couplets[part], spot, []) == []
+    return
+  }
+
+  if repeats(contest) == 0 { return }
+
+  words = pointer.words_meant()
+  is_shed = not model.has_run(contest.verse(:fitz).couplets[part].lines[spot.line], words)
+  var pairs = open_pairs(before)
+  pairs[part] = model.whacked_pairs(before.couplets[part], spot, if is_shed { words } else { [] })
+  expect repeats(contest) == model.fewest_repeats(pairs[0], pairs[1])
+}
+
+fn check_round(edit contest: Contest) {
+  before = copy contest
+  _ = contest.play_round()
+  if repeats(contest) > 0 {
+    expect repeats(contest) == fewest_repeats(before.verse(:fitz))
+  }
+
+  if before.is_hammered() and repeats(before) == 0 {
+    expect contest.verse(:fitz).couplets[1] == before.verse(:fitz).couplets[1]
+  }
+}
+
+// A word from a boast that rhymes with Fitz's quotation, or is that very one. These are the words
+// that drive both of his couplets to the same few boasts.
+fn crowding_word(contest: Contest, edit rng: random.Rng) -> Text {
+  quote = contest.verse(:fitz).couplets[1].lines[0].form.choices_in(:tail)[1].phrase.words
+  rivals = boasts.map(boast => Phrase(boast.marked).words).filter(words => {
+    words == quote or rhyme.rhymes(words[words.size - 1], quote[quote.size - 1])
+  })
+
+  words = rivals[rng.below(rivals.size)]
+  words[words.size - 1 - rng.below(2)]
+}
+
+test "no boast stands twice in a verse, if any verse that obeys the judge avoids it" (seed: u32) {
+  set_time_limit(120s)
+  var contest = second_drum(seed), rng = random.new(seed)
+  if rng.chance(0.5) { check_keep(edit contest, crowding_word(contest, edit rng)) }
+  check_round(edit contest)
+  for _ in 0..8 {
+    match rng.below(6) {
+      0 | 1 => check_keep(edit contest, crowding_word(contest, edit rng))
+      2 => check_whack(edit contest, :line(4))
+      3 => check_whack(edit contest, :line(1 + rng.below(2)))
+      4 => check_whack(edit contest, :words(any_run(contest, 2, edit rng)))
+      else => check_round(edit contest)
+    }
+  }
+}

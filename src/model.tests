@@ -83,3 +83,8 @@ pub fn whacked_pairs(couplet: Couplet, spot: Spot, shed: [Text]) -> List<[Size; 
       or (line.choice(spot.slot) != whacked and (shed.is_empty() or not has_run(line, shed)))
   })
 }
+
+// The fewest boasts that stand twice in any verse that has one of these pairs for each couplet.
+pub fn fewest_repeats(labels: [[Size; 2]], answers: [[Size; 2]]) -> Int? {
+  labels.flat_map(label => answers.map(answer => label.count(boast => answer.has(boast)))).min()
+}
