@@ -1,7 +1,9 @@
 # Notes
 
 ## Open questions
-None.
+- **How long does a whack excuse a repeat?** We read it as only until that tuner's next round, `keep`
+  or whack, which ends the repeat even if that brings back what was whacked. The repeat could stand
+  for the rest of the drum instead.
 
 ## Rules that must always hold
 1. A verse that I'm asked to judge always rhymes and scans.
@@ -13,6 +15,7 @@ None.
 7. The tuners mock only each other's workmanship and vanity.
 8. After a whack at words, they have left that line, or I'm told that the tuner can't spare them,
    and that's true.
+9. No finished verse has a boast twice, unless my kept words or my whack left no other way.
 
 ## Other rules
 - A round lasts until both tuners have a finished verse. The judge may call for any number of them
@@ -30,6 +33,8 @@ None.
 - Any word that the tuners could sing on this label may be kept, even before the first round. A
   tuner who lacks it works it in at once, and borrows the rival's boast if need be.
 - A tuner who has to move a kept word may sing it in a spare place for a few blows.
+- A loser's new kept word goes to the first couplet that has it, or else to the label's. The other
+  couplet takes it instead if that saves a repeat or the retort.
 - A kept word stays in the couplet that took it, so a whack there can be refused even though the
   loser's other couplet has the word too.
 - Kept words may drive both tuners to the very same couplet.
@@ -40,7 +45,7 @@ None.
   refused if a kept word needs that boast.
 - A whack goes to the first place in the verse where the words stand. It may cost other phrases too,
   where the rhyme or the meter calls for that, or where they'd repeat the words that were pointed
-  at or the other line's boast.
+  at or another line's boast.
 - The words pointed at leave their line, as a run in that order, if any verse that changes the spot
   is without them. A kept word needn't move to the other line for that. Otherwise the phrase changes
   around them, and `Ivy can't spare "slowly", and tunes around it.` comes just before the verses,
@@ -49,8 +54,13 @@ None.
 - A refused order leaves no trace: the evening goes on as if it had never been given.
 - An answer uses the retort that was written for the boast. A spare one, such as "that note has gone
   stale", comes in only when a whack or a kept word leaves no other way.
-- The quotation in an answer can't be whacked. Later rounds rework only the label's couplet.
-- In a later round each tuner drops a boast. One whose kept words need both boasts sits it out.
+- A quotation counts as its boast. To avoid a repeat, a `keep` or a whack may rework the loser's
+  other couplet. Nothing is refused for the sake of this, and getting rid of whacked words comes
+  first. Where repeats are forced, there are as few as there can be.
+- The quotation in an answer can't be whacked. Later rounds rework only the label's couplet, except
+  to end a repeat.
+- In a later round each tuner drops a boast. One whose kept words need both boasts, or leave only a
+  repeat to take their place, sits it out.
 - Case, quotes, brackets and stops don't matter in an order. A line of marks alone, such as "?",
   isn't one.
 - There are no ties, and no last drum. The evening ends at `quit`, or at the end of the input.

@@ -38,6 +38,7 @@ unless you pass `--fast`. `--seed N` plays the same evening again, and this one 
 The labels, boasts, rhymes and banter are plain text in src/stock/. grammar.stet arranges them into
 five slots for each line, and a blow (verse.stet) changes one slot. search.stet finds the finished
 couplet that best suits a tuner's taste, and plan.stet orders the blows that lead to it.
+draft.stet plans both of a loser's couplets together, so that they don't share a boast.
 contest.stet holds the judge's rules, and yard.stet and show.stet tell the story.
 
 ## What's proved, and what isn't
@@ -85,9 +86,11 @@ either check:
   whose boast is needed, and a kept word that would have to change couplets.
 - That a tuner can't spare words only if no verse that changes the spot is without them, or they're
   a kept word that the other line lacks. A slow model of the full grammar says which verses there are.
+- That no boast stands twice in a verse, unless kept words or a whack leave no other. The same model
+  says how few repeats there could be.
 - That a later round drops a boast from each verse that has one to spare.
 - That an answer uses the retort that was written for the boast, and the rest of the tuners' taste:
-  steering clear of whacked words, sparing other phrases, and seldom repeating or borrowing a boast.
+  sparing other phrases, and seldom borrowing a boast or reusing one from an earlier verse.
 - That the stock and the judge's typing are read correctly. The proofs take a phrase's words and
   stresses, a warning's words, a word's rhyme and which boast a phrase holds as they were read.
 - That what's printed matches the blows and the verses. A test follows whole evenings from the text

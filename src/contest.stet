@@ -1,8 +1,8 @@
 // The contest: a drum, a verse from each tuner, and what the judge can do about them.
 import random
 import ./boast { Tuner }
+import ./draft { Draft, Sketch }
 import ./label { Label }
-import ./plan
 import ./rules
 import ./stroke { Stroke }
 import ./taste { Heard, Taste }
@@ -19,8 +19,17 @@ pub type Refusal =
 // All that changes when a tuner tries a verse out. An order that may be refused works on a copy.
 data Mood { heard: Heard, rng: random.Rng }
 
-fn Mood.taste(edit self, tuner: Tuner, couplet: Couplet) -> Taste {
-  Taste(tuner, couplet, @heard, edit @rng)
+// A taste for each couplet. Only the one for `part` uses up random numbers, so the evening doesn't
+// depend on whether the others are needed.
+fn Mood.tastes(edit self, tuner: Tuner, verse: Verse, part: Size) -> List<Taste> {
+  var tastes = List<Taste>()
+  for at, couplet in verse.couplets {
+    var rng = @rng
+    tastes.push(Taste(tuner, couplet, @heard, edit rng))
+    if at == part { @rng = rng }
+  }
+
+  tastes
 }
 
 // Who won a drum, and the position in `boasts` of the one that the loser has to answer.
@@ -120,6 +129,18 @@ fn Work.hammer(edit self, part: Size, blows: [Blow], edit heard: Heard) {
   }
 }
 
+// Strikes a draft's blows, beginning with the couplet that the judge's order was about.
+fn Work.follow(edit self, draft: Draft, first: Size, edit heard: Heard) {
+  claim rules.is_reworking(@verse, old @verse)
+
+  @hammer(first, draft.sketches[first].blows, edit heard)
+  for part, sketch in draft.sketches {
+    invariant rules.is_reworking(@verse, old @verse)
+
+    if part != first { @hammer(part, sketch.blows, edit heard) }
+  }
+}
+
 fn Contest.idle(self, tuner: Tuner) -> Work { Work { tuner, verse: @verse(tuner) } }
 
 // Puts both tuners' work on the drums, and returns their blows turn and turn about.
@@ -165,23 +186,28 @@ fn Contest.round_work(edit self, tuner: Tuner) -> Work {
   claim rules.is_reworking(result.verse, @verse(tuner))
 
   var work = @idle(tuner)
-  parts = if @is_hammered() { 1 } else { work.verse.couplets.size }  // An answer is made just once.
-  for part in 0..parts {
-    invariant rules.is_reworking(work.verse, @verse(tuner))
-
-    couplet = copy work.verse.couplets[part]
-    taste = @mood.taste(tuner, couplet)
-    blows = if @is_hammered() {
-      line = @mood.rng.below(2)
-      plan.drop_boast(couplet, taste, line) else plan.drop_boast(couplet, taste, 1 - line) else []
-    } else {
-      plan.finish(couplet, taste) else panic("a word is kept only if it can be")
-    }
-
-    work.hammer(part, blows, edit @mood.heard)
+  drafted = if @is_hammered() {
+    tastes = @mood.tastes(tuner, work.verse, 0)
+    draft.topping(work.verse, tastes, @mood.rng.below(2))
+  } else {
+    @mood.first_draft(tuner, work.verse)
   }
 
+  work.follow(drafted, 0, edit @mood.heard)
   work
+}
+
+// The answer is planned as if the blows at the label had already been heard.
+fn Mood.first_draft(edit self, tuner: Tuner, verse: Verse) -> Draft {
+  var heard = copy @heard, sketches = List<Sketch>()
+  for couplet in verse.couplets {
+    sketch = Sketch.of(couplet, Taste(tuner, couplet, heard, edit @rng))
+      else panic("a word is kept only if it can be")
+    for boast in sketch.struck_choices().filter_map(choice => choice.boast) { heard.note(boast) }
+    sketches.push(sketch)
+  }
+
+  Draft { sketches }.varied()
 }
 
 // Has both tuners keep a word. Anyone whose verse lacks it works it in at once, or in the first
@@ -211,7 +237,6 @@ pub fn Contest.keep(edit self, word: Text) -> List<Stroke> {
   []
 }
 
-// The word stays in a couplet that has it, or else goes into the first that can take it.
 fn Contest.keep_work(self, tuner: Tuner, word: Text, edit mood: Mood) -> Work? {
   claim if result is some(work) {
     rules.is_reworking(work.verse, @verse(tuner)) and rules.is_keeping(work.verse, word)
@@ -219,25 +244,16 @@ fn Contest.keep_work(self, tuner: Tuner, word: Text, edit mood: Mood) -> Work? {
 
   claim if @is_hammered() and @verse(tuner).has_word(word) { result is not none }
 
-  var work = @idle(tuner)
-  if @is_hammered()
-      and edit work.verse.couplets.first_where(c => c.has_word(word)) is some(holder) {
-    holder.keep(word)
-    return work
-  }
+  var work = @idle(tuner), whims = mood
+  (part, drafted) = try draft.keeping(work.verse, whims.tastes(tuner, work.verse, 0), word)
 
-  for part in 0..work.verse.couplets.size {
-    var couplet = copy work.verse.couplets[part]
-    couplet.keep(word)
-    blows = plan.finish(couplet, mood.taste(tuner, couplet)) else continue
-    work.verse.couplets[part] = couplet
+  // A word that's already sung costs no random numbers.
+  if not (@is_hammered() and work.verse.has_word(word)) { mood = whims }
+  work.verse.couplets[part].keep(word)
 
-    // Before the first round, the plan only shows that the word can be kept.
-    if @is_hammered() { work.hammer(part, blows, edit mood.heard) }
-    return work
-  }
-
-  none
+  // Before the first round, the draft only shows that the word can be kept.
+  if @is_hammered() { work.follow(drafted, part, edit mood.heard) }
+  work
 }
 
 // Demands another whack at a spot, from whichever of these tuners has it.
@@ -294,8 +310,9 @@ fn Contest.whack_work(
 
   var work = @idle(tuner)
   couplet = @verse(tuner).couplets[part]
-  blows = try plan.whack(couplet, mood.taste(tuner, couplet), spot, pointer.words_meant())
-  work.hammer(part, blows, edit mood.heard)
+  tastes = mood.tastes(tuner, work.verse, part)
+  drafted = try draft.whacking(work.verse, tastes, part, spot, pointer.words_meant())
+  work.follow(drafted, part, edit mood.heard)
   if work.verse.couplets[part].choice(spot).phrase.words == couplet.choice(spot).phrase.words {
     panic("a whack left its spot as it was")
   }

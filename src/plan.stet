@@ -6,7 +6,7 @@ import ./taste { Taste }
 import ./verse { Blow, Couplet, Line, LineIndex, Spot }
 
 // The small print is the first thing to go.
-const opening_spot = Spot { line: 0, slot: :aside }
+pub const opening_spot = Spot { line: 0, slot: :aside }
 
 // Returns the couplet after these blows, or none if one of them isn't allowed.
 pub fn after(couplet: Couplet, blows: [Blow]) -> Couplet? {
@@ -32,30 +32,6 @@ pub fn finish(couplet: Couplet, taste: Taste, first: Spot = opening_spot) -> Lis
   }
 
   blows
-}
-
-// Returns blows that finish the couplet again without this line's boast, or none if it can't go.
-pub fn drop_boast(couplet: Couplet, take taste: Taste, line: LineIndex) -> List<Blow>? {
-  taste.tire_of(couplet, line)
-  finish(couplet, taste, Spot { line, slot: couplet.lines[line].boast_slot() })
-}
-
-// Returns blows that change a spot, or none if it can't change. If they can also take the words
-// that the judge pointed at out of its line, they do, whatever else that costs.
-pub fn whack(couplet: Couplet, take taste: Taste, spot: Spot, words: [Text]) -> List<Blow>? {
-  taste.reject(couplet, spot, words)
-  if not words.is_empty() and not is_kept_by_line(couplet, spot.line, words) {
-    var strict = copy taste
-    strict.ban(spot.line, words)
-    if finish(couplet, strict, spot) is some(blows) { return blows }
-  }
-
-  finish(couplet, taste, spot)
-}
-
-// Whether it's a kept word that could leave this line only by moving to the other.
-fn is_kept_by_line(couplet: Couplet, line: LineIndex, words: [Text]) -> Bool {
-  words is [word] and couplet.kept.has(word) and not couplet.lines[1 - line].has_word(word)
 }
 
 // The blows from a couplet to its target. A blow that would lose a kept word waits until another

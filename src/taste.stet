@@ -22,6 +22,17 @@ pub fn Taste.merit(self, spot: Spot, pick: Size) -> Int? {
   @merits[spot.line][Int(spot.slot)][pick]
 }
 
+pub fn Taste.merit_of(self, couplet: Couplet) -> Int {
+  var total = 0
+  for index, line in couplet.lines {
+    for slot in Slot.all {
+      total += @merit(Spot { line: index, slot }, line.pick(slot)) else panic("it's ruled out")
+    }
+  }
+
+  total
+}
+
 pub fn Taste.permits(self, index: LineIndex, line: Line) -> Bool {
   @banned[index].is_empty() or line.slot_of(@banned[index]) is none
 }
@@ -89,8 +100,15 @@ pub fn Taste.reject(edit self, couplet: Couplet, spot: Spot, words: [Text]) {
   if couplet.choice(spot).boast is some(boast) { @rule_out(couplet, boast) }
 }
 
+// The tuner would sooner rework the whole couplet than bring this boast in.
+pub fn Taste.steer_clear_of(edit self, couplet: Couplet, boast: Size) {
+  for line in 0..2 {
+    @discourage(couplet, line, 1000, choice => choice.boast == boast)
+  }
+}
+
 // The boast can't come back with another link, or in another slot.
-fn Taste.rule_out(edit self, couplet: Couplet, boast: Size) {
+pub fn Taste.rule_out(edit self, couplet: Couplet, boast: Size) {
   for index, line in couplet.lines {
     for slot in Slot.all {
       for pick, choice in line.form.choices_in(slot) {

@@ -232,18 +232,25 @@ fn Spectator.whack(edit self, edit yard: Yard, named: Tuner?, aim: Aim) {
   @check_excuses(before, aim, passages)
 }
 
-// A later round leaves an answer alone, and a tuner who strikes no blow in it says so.
+fn repeats_in(lines: [List<Text>]) -> Int {
+  sung = lines.filter(line => not line.is_empty()).map(line => boasting_in(line).saying)
+  sung.size - Set.of(sung).size
+}
+
+// A later round leaves an answer alone, except to end a repeat, and a tuner who strikes no blow in
+// it says so.
 fn Spectator.call_round(edit self, edit yard: Yard) {
   before = copy self
   passages = yard.hear("")
   @watch(passages)
   expect @is_sung
+  if @kept.is_empty() { expect @lines.all(lines => repeats_in(lines) == 0) }
   if not before.is_sung { return }
 
   opening = passages[..passages.find_where(passage => passage.has('[')) else passages.size]
   for tuner in Tuner.all {
     (was, now) = (before.lines[Int(tuner)], @lines[Int(tuner)])
-    expect now[2..] == was[2..]
+    expect now[2..] == was[2..] or repeats_in(now) < repeats_in(was)
 
     has_spoken = opening.any(passage => passage.starts_with("{tuner.title}: "))
     expect has_spoken == (now == was)

@@ -1,0 +1,175 @@
+// What a tuner means to do to a whole verse. Each couplet is planned alone, and they're then
+// brought to agree, so that no boast stands in both.
+import ./grammar { Choice, Slot }
+import ./plan
+import ./taste { Taste }
+import ./verse { Blow, Couplet, LineIndex, Spot, Verse }
+
+// The plan for one couplet. Its taste holds the judge's demands, so any new plan meets them too.
+pub type Sketch { couplet: Couplet, taste: Taste, first: Spot, pub readonly blows: List<Blow> }
+
+// Leaves a finished couplet as it is. Returns none for one that can't be finished.
+pub fn Sketch.of(couplet: Couplet, taste: Taste) -> Sketch? {
+  claim if couplet.is_finished() { result is not none }
+
+  if not couplet.is_finished() { return planned(couplet, taste, plan.opening_spot) }
+  Sketch { couplet, taste, first: plan.opening_spot, blows: [] }
+}
+
+fn planned(couplet: Couplet, taste: Taste, first: Spot) -> Sketch? {
+  Sketch { couplet, taste, first, blows: try plan.finish(couplet, taste, first) }
+}
+
+fn Sketch.without(self, boast: Size) -> Sketch? {
+  var taste = @taste
+  taste.rule_out(@couplet, boast)
+  planned(@couplet, taste, @first)
+}
+
+// Returns none if this line's boast can't go.
+fn Sketch.dropping_boast(self, line: LineIndex) -> Sketch? {
+  var taste = @taste
+  taste.tire_of(@couplet, line)
+  planned(@couplet, taste, Spot { line, slot: @couplet.lines[line].boast_slot() })
+}
+
+// Returns none if the spot can't change. The words that the judge pointed at leave its line if they
+// can, whatever else that costs.
+fn Sketch.whacking(self, spot: Spot, words: [Text]) -> Sketch? {
+  var taste = @taste
+  taste.reject(@couplet, spot, words)
+  if not words.is_empty() and not is_kept_by_line(@couplet, spot.line, words) {
+    var strict = copy taste
+    strict.ban(spot.line, words)
+    if planned(@couplet, strict, spot) is some(sketch) { return sketch }
+  }
+
+  planned(@couplet, taste, spot)
+}
+
+// Whether it's a kept word that could leave this line only by moving to the other.
+fn is_kept_by_line(couplet: Couplet, line: LineIndex, words: [Text]) -> Bool {
+  words is [word] and couplet.kept.has(word) and not couplet.lines[1 - line].has_word(word)
+}
+
+// What each blow puts in its slot.
+pub fn Sketch.struck_choices(self) -> List<Choice> {
+  @blows.map(blow => @couplet.lines[blow.spot.line].form.choices_in(blow.spot.slot)[blow.pick])
+}
+
+fn Sketch.end(self) -> Couplet {
+  plan.after(@couplet, @blows) else panic("a plan has only blows that are allowed")
+}
+
+// A sketch for each couplet of a verse.
+pub data Draft { sketches: List<Sketch> }
+
+// Finishes any couplet that isn't finished, each to its own taste.
+fn Draft.of(verse: Verse, tastes: [Taste]) -> Draft? {
+  claim if verse.is_finished() { result is not none }
+
+  var sketches = List<Sketch>()
+  for part, couplet in verse.couplets { sketches.push(try Sketch.of(couplet, tastes[part])) }
+  Draft { sketches }
+}
+
+fn standing(verse: Verse, tastes: [Taste]) -> Draft {
+  Draft.of(verse, tastes) else panic("a verse that has had a round is finished")
+}
+
+fn Draft.replacing(self, part: Size, take sketch: Sketch) -> Draft {
+  var sketches = @sketches
+  sketches[part] = sketch
+  Draft { sketches }
+}
+
+// The boasts that would stand twice. A quotation counts as its boast.
+fn Draft.repeats(self) -> List<Size> {
+  sung = @sketches.flat_map(sketch => sketch.end().lines.list().filter_map(line => line.boast()))
+  Set.of(sung).keys().filter(boast => sung.count(other => other == boast) > 1)
+}
+
+fn Draft.merit(self) -> Int { @sketches.sum(sketch => sketch.taste.merit_of(sketch.end())) }
+
+// Returns a draft with as few repeats as there can be, which is this one if none has fewer.
+pub fn Draft.varied(self) -> Draft { @varied_within(@sketches.size, []) }
+
+// The same, where only the first `parts` couplets may be planned again. A repeated boast either
+// leaves one couplet, leaves the other or is `tolerated`, so trying all three misses no verse.
+// There are few to try, since an answer has only the boasts that rhyme with its quotation.
+fn Draft.varied_within(self, parts: Size, tolerated: [Size]) -> Draft {
+  boast = @repeats().first_where(boast => not tolerated.has(boast)) else return copy self
+  tolerant = @varied_within(parts, tolerated + [boast])
+  var better = List<Draft>()
+  for part in 0..parts {
+    sketch = @sketches[part].without(boast) else continue
+    other = @replacing(part, sketch).varied_within(parts, tolerated)
+    if other.repeats().size < tolerant.repeats().size { better.push(other) }
+  }
+
+  better.min_by(draft => (draft.repeats().size, -draft.merit())) else tolerant
+}
+
+// For a later round, in which the label's couplet drops a boast: this line's, or else the other's.
+// The tuner would sooner sit the round out than repeat one, and touches the answer only to end a
+// repeat that an earlier whack left.
+pub fn topping(verse: Verse, tastes: [Taste], line: LineIndex) -> Draft {
+  idle = standing(verse, tastes)
+  least = idle.varied()
+  for at in [line, 1 - line] {
+    sketch = idle.sketches[0].dropping_boast(at) else continue
+    draft = idle.replacing(0, sketch).varied_within(1, [])
+    if draft.repeats().size <= least.repeats().size { return draft }
+  }
+
+  least
+}
+
+// Returns none if the spot can't change.
+pub fn whacking(verse: Verse, tastes: [Taste], part: Size, spot: Spot, words: [Text]) -> Draft? {
+  var draft = standing(verse, tastes)
+  draft.sketches[part] = try draft.sketches[part].whacking(spot, words)
+
+  // If the other couplet has to give up a boast, the whacked one would often be the handiest.
+  if verse.couplets[part].choice(spot).boast is some(boast) {
+    for edit sketch in draft.sketches { sketch.taste.steer_clear_of(sketch.couplet, boast) }
+  }
+
+  draft.varied()
+}
+
+// Returns the position of the couplet that takes a new kept word, and the draft that follows. The
+// word stays in a couplet that has it, or else goes into the label's, unless a loser's other
+// couplet can take it with fewer faults.
+pub fn keeping(verse: Verse, tastes: [Taste], word: Text) -> (Size, Draft)? {
+  claim if result is some((part, _)) { part < verse.couplets.size }
+  claim if verse.is_finished() and verse.has_word(word) { result is not none }
+
+  first = verse.couplets.find_where(couplet => couplet.has_word(word)) else 0
+  preferred = keeping_in(verse, tastes, first, word)
+  is_faultless = preferred is some(draft) and draft.faults() == (0, false)
+  if verse.couplets.size == 2
+      and not is_faultless
+      and keeping_in(verse, tastes, 1 - first, word) is some(other) {
+    is_no_better = preferred is some(draft) and draft.faults() <= other.faults()
+    if not is_no_better { return (1 - first, other) }
+  }
+
+  (first, try preferred)
+}
+
+fn keeping_in(verse: Verse, tastes: [Taste], part: Size, word: Text) -> Draft? {
+  require part < verse.couplets.size
+
+  claim if verse.is_finished() and verse.couplets[part].has_word(word) { result is not none }
+
+  var holder = copy verse
+  holder.couplets[part].keep(word)
+  (try Draft.of(holder, tastes)).varied()
+}
+
+// How many boasts stand twice, and then whether a spare retort comes in.
+fn Draft.faults(self) -> (Int, Bool) {
+  struck = @sketches.flat_map(sketch => sketch.struck_choices())
+  (@repeats().size, struck.any(choice => choice.favor == :last_resort))
+}
