@@ -407,3 +407,8 @@ test "a loser doesn't sing the same boast in lines 2 and 4" {
   verses = verses_in(reply_to(8, ["", "keep rust", "keep medals", "ivy", ""]))
   expect verses.lower_ascii().count("your pan's held with tape") == 1
 }
+
+test "Fitz doesn't mock the bass of a rival who tunes tenors" {
+  fitz = verses_in(reply_to(1, [""])).split_text("\n\n")[1]
+  expect not fitz.lower_ascii().contains("your bass")
+}
