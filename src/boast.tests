@@ -26,3 +26,24 @@ test "each tuner has plenty to say" {
   tuner = each(Tuner.all)
   expect boasts.count(boast => boast.voice == tuner) >= 80
 }
+
+// The welcome says who tunes what.
+table instrument(tuner: Tuner) -> Str {
+  :fitz => "bass"
+  :ivy  => "tenor"
+}
+
+// The lines in which this speaker would give an instrument to the one who doesn't tune it.
+fn misplacing(speaker: Tuner, lines: [Text]) -> List<Text> {
+  lines.filter(marked => {
+    said = Phrase(marked).words.join(" ")
+    said.contains("my {instrument(speaker.rival())}") or said.contains("your {instrument(speaker)}")
+  })
+}
+
+test "a tuner brags of their own instrument, and mocks the rival's" {
+  tuner = each(Tuner.all)
+  own = boasts.filter(boast => boast.voice != tuner.rival())
+  expect misplacing(tuner, own.map(boast => boast.marked)) == []
+  expect misplacing(tuner.rival(), own.map(boast => boast.retort)) == []
+}
