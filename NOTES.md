@@ -26,6 +26,7 @@
   Small print, such as "please" or "at all times", doesn't count.
 - A verse answers back in a second couplet, which quotes a boast from the winning verse, and puts it
   down on the same rhyme.
+- Each tuner's own boasts brag of their own instrument and mock the rival's. Any may be borrowed.
 - Every finished line has a boast in it, as well as its warning.
 - Words that only repeat a sound, such as "ignite" and "tonight", don't rhyme.
 - Kept words add up, can't be taken back, and last for one drum. A word is kept just as it's

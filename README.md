@@ -95,6 +95,7 @@ either check:
   stresses, a warning's words, a word's rhyme and which boast a phrase holds as they were read.
 - That what's printed matches the blows and the verses. A test follows whole evenings from the text
   alone, and checks the rhyme, meter, label, kept words, whacks, answers and score.
+- That Fitz's own boasts never say "my tenor" or "your bass", nor Ivy's "my bass" or "your tenor".
 - That the stock's syllables agree with their spelling, and its stresses with each other.
 
 Whether the stock's rhymes and stresses sound right, and whether its jokes keep to workmanship and

@@ -7,15 +7,15 @@
 fitz flourish noise    | when you *hear me play *met-al       | I *heard, and I *winced
 ivy  jab heat          | you *tune like a *ket-tle            | and *you're in hot *wa-ter
 ivy  brag              | I *sweet-en raw *met-al              | it's *giv-ing us *tooth-ache
-fitz jab wet           | your *bass is a *ket-tle             | it *still made you *sweat
+ivy  jab wet           | your *bass is a *ket-tle             | it *still made you *sweat
 both brag damage       | my *pan's in fine *fet-tle           | it's *held up with *string
 
 fitz flourish heat     | when I *burn up the *night           | you *scorched your own *stand
 ivy  brag              | my *oc-taves are *right              | you *had a good *guess
-ivy  jab               | your *ten-or's a *fright             | it *fright-ened you *plen-ty
+fitz jab               | your *ten-or's a *fright             | it *fright-ened you *plen-ty
 fitz brag heat         | my *chrome is too *bright            | it's *all you've got *go-ing
 ivy  flourish motion   | when my *high notes take *flight     | they *nev-er came *back
-fitz jab noise         | your *bass is po-*lite               | and *yours has no *man-ners
+ivy  jab noise         | your *bass is po-*lite               | and *yours has no *man-ners
 
 fitz flourish noise    | when I *strike up the *band          | the *band went on *strike
 ivy  brag              | there's *gold in this *hand          | there's *lead in that *wrist
@@ -46,7 +46,7 @@ ivy  brag              | my *notes all ring *dou-ble          | we *call that a 
 fitz jab pressure      | your *fame is a *bub-ble             | it's *ris-ing past *yours
 
 fitz brag heat         | my *rhy-thm will *boil               | it *hard-ly got *warm
-ivy  jab damage        | your *ten-or is *foil                | it's *wrap-ping you *up
+fitz jab damage        | your *ten-or is *foil                | it's *wrap-ping you *up
 ivy  brag wet          | I *get songs from *oil               | they *sound a bit *crude
 fitz jab wet           | your *notes taste of *oil            | at *least they run *smooth
 both jab               | your *tun-ing is *toil               | you *might try some *work
@@ -171,7 +171,7 @@ fitz brag              | I *make the steel *kneel             | it's *beg-ging f
 ivy  jab motion        | you *tune like a *wheel              | I *rolled o-ver *you
 fitz jab               | your *notes have no *feel            | you *felt them all *right
 
-ivy  jab               | your *ten-or is *flat                | it *flat-tened your *band
+fitz jab               | your *ten-or is *flat                | it *flat-tened your *band
 fitz jab noise         | your *pan's a wet *cat               | it *lands on its *feet
 ivy  jab pressure      | you've *out-grown your *hat          | it *shrank in the *rain
 fitz brag              | I'm *bet-ter than *that              | well, *not by a *lot
@@ -183,7 +183,7 @@ both jab               | you're *flat, I can *tell            | you're *tell-ing
 
 ivy  jab               | you *can't find a *note              | I *found all of *yours
 fitz brag              | I've *won ev-ery *vote               | you *count-ed them, *too
-fitz jab wet           | your *bass is a *boat                | it's *sail-ing past *you
+ivy  jab wet           | your *bass is a *boat                | it's *sail-ing past *you
 ivy  brag              | I *need just one *note               | it's *all that you've *got
 
 fitz brag noise        | my *bass is pure *thun-der           | and *nev-er a *drop
