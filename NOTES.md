@@ -1,9 +1,9 @@
 # Notes
 
 ## Open questions
-- **How long does a whack excuse a repeat?** We read it as only until that tuner's next round, `keep`
-  or whack, which ends the repeat even if that brings back what was whacked. The repeat could stand
-  for the rest of the drum instead.
+- **How long does a whack excuse a repeat?** We read it as only until that tuner's next round,
+  `keep` or whack. That ends the repeat if it can, even by bringing back what was whacked. The
+  repeat could stand for the rest of the drum instead.
 
 ## Rules that must always hold
 1. A verse that I'm asked to judge always rhymes and scans.

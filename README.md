@@ -30,7 +30,8 @@ blow at a time, and you judge.
 
 Whacked words leave their line if they can, and otherwise the tuner tells you that they can't be
 spared. Brackets mark what each blow changed. On a terminal the blows land a second or so apart,
-unless you pass `--fast`. `--seed N` plays the same evening again, and this one has the verses above:
+unless you pass `--fast`. `--seed N` plays the same evening again, and this one has the verses
+above:
 
     printf '\nkeep thunder\nwhack ivy 1\nivy\n\nquit\n' | tmp/main --seed 1
 
@@ -85,7 +86,8 @@ either check:
   which the rival's verse would do. NOTES.md gives two cases that are refused all the same: a link
   whose boast is needed, and a kept word that would have to change couplets.
 - That a tuner can't spare words only if no verse that changes the spot is without them, or they're
-  a kept word that the other line lacks. A slow model of the full grammar says which verses there are.
+  a kept word that the other line lacks. A slow model of the full grammar says which verses there
+  are, using the proved checks of meter, rhyme and label.
 - That no boast stands twice in a verse, unless kept words or a whack leave no other. The same model
   says how few repeats there could be.
 - That a later round drops a boast from each verse that has one to spare.
