@@ -1,9 +1,11 @@
 # Notes
 
 ## Open questions
-- **How long does a whack excuse a repeat?** We read it as only until that tuner's next round,
-  `keep` or whack. That ends the repeat if it can, even by bringing back what was whacked. The
-  repeat could stand for the rest of the drum instead.
+- **Must a taught word be sung as a tune by a tuner who can sing it plainly?** A word such as
+  "panyard" has to be taught, as only the loser can fit it in. We let the loser keep it by singing
+  "you told the whole panyard", with the stock's beat. Both could be made to sing the tune instead.
+- **Is a boast about one tune the same as that boast about another?** We say so, since "I make
+  'Mango' ring sweet" beside "I make 'Soca' ring sweet" sounds like a repeat.
 
 ## Rules that must always hold
 1. A verse that I'm asked to judge always rhymes and scans.
@@ -15,7 +17,11 @@
 7. The tuners mock only each other's workmanship and vanity.
 8. After a whack at words, they have left that line, or I'm told that the tuner can't spare them,
    and that's true.
-9. No finished verse has a boast twice, unless my kept words or my whack left no other way.
+9. No finished verse has a boast twice, unless my kept words or my whack left no other way. A
+   whack excuses a repeat only until that tuner's next round, `keep` or whack.
+10. Wherever a finished verse sings my word as a tune, it has the syllables that I taught, and the
+    one that I marked falls on a beat.
+11. A taught word is as safe as any kept word, and a refused `teach` leaves no trace.
 
 ## Other rules
 - A round lasts until both tuners have a finished verse. The judge may call for any number of them
@@ -27,6 +33,7 @@
 - A verse answers back in a second couplet, which quotes a boast from the winning verse, and puts it
   down on the same rhyme.
 - Each tuner's own boasts brag of their own instrument and mock the rival's. Any may be borrowed.
+  "Your cellos" and "your double pan" may stay.
 - Every finished line has a boast in it, as well as its warning.
 - Words that only repeat a sound, such as "ignite" and "tonight", don't rhyme.
 - Kept words add up, can't be taken back, and last for one drum. A word is kept just as it's
@@ -40,7 +47,19 @@
   loser's other couplet has the word too.
 - Kept words may drive both tuners to the very same couplet.
 - A word is refused if the tuners can't both fit it in beside those already kept. That includes a
-  word that only an answer can use, such as "panyard".
+  word that only an answer can use, such as "panyard", unless it has been taught.
+- `teach` treats a word just as `keep` does if it's already kept, or if they could keep it without
+  ever being taught it. Otherwise they try it over and keep it, or refuse it and learn nothing.
+- With no other word kept, a taught word fits every label, unless its beat is on a third syllable.
+  That kind of word, and a second taught word, each fit on at least three drums in four.
+- A taught word is sung as the name of a tune, with a capital and in single quotes, in a boast about
+  playing it, and never as a name for the rival. Each tuner has at least four such boasts, with
+  retorts, for each of the six shapes of word. They're boasts like any other.
+- A taught word is remembered all evening. On a later drum, `keep` has it sung as a tune unless they
+  can keep it plainly, and teaching it again replaces its beat, except in the quotation.
+- Outside a quotation, they sing a word as a tune only while it's kept.
+- If a boast in the winner's first couplet has a taught word, the loser quotes one that does. One
+  that sings it as a tune comes first.
 - A spot is the whole phrase that holds the longest of the words pointed at.
 - A link, such as "for" or "and", is part of its boast. A whack at it drops the boast, and is
   refused if a kept word needs that boast.
@@ -62,6 +81,6 @@
   to end a repeat.
 - In a later round each tuner drops a boast. One whose kept words need both boasts, or leave only a
   repeat to take their place, sits it out.
-- Case, quotes, brackets and stops don't matter in an order. A line of marks alone, such as "?",
-  isn't one.
+- Case, quotes, brackets and stops don't matter in an order, except for the capitals that mark a
+  taught word's beat. A line of marks alone, such as "?", isn't an order.
 - There are no ties, and no last drum. The evening ends at `quit`, or at the end of the input.
