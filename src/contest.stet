@@ -6,6 +6,7 @@ import ./label { Label }
 import ./rules
 import ./stroke { Stroke }
 import ./taste { Heard, Taste }
+import ./tune { Tune }
 import ./verse { Blow, Couplet, LineIndex, Pointer, Spot, Verse }
 
 pub type Refusal =
@@ -32,8 +33,9 @@ fn Mood.tastes(edit self, tuner: Tuner, verse: Verse, part: Size) -> List<Taste>
   tastes
 }
 
-// Who won a drum, and the position in `boasts` of the one that the loser has to answer.
-pub data Win { winner: Tuner, boast: Size }
+// Who won a drum, the position in `boasts` of the one that the loser has to answer, and any tune
+// that it named.
+pub data Win { winner: Tuner, boast: Size, tune: Tune? }
 
 pub type Contest {
   pub readonly label: Label,
@@ -60,7 +62,7 @@ pub type Contest {
     answering = @verses[Int(win.winner.rival())].couplets
     @verses[Int(win.winner)].couplets.size == 1
       and answering.size == 2
-      and rules.must_quote(answering[1].lines[0].form, win.boast)
+      and rules.must_quote(answering[1].lines[0].form, win.boast, win.tune)
   }
 
   // Nothing but a verdict changes the drum, the score or what has to be answered.
@@ -93,7 +95,8 @@ pub proof fn loser_answers(contest: Contest, win: Win) {
   require contest.is_hammered(), contest.last_win == win
 
   spec answer = contest.verse(win.winner.rival()).couplets[1]
-  claim rules.is_quote(rules.standing(answer.lines[0], 4), win.boast) and rules.ends_rhyme(answer)
+  claim rules.is_quote(rules.standing(answer.lines[0], 4), win.boast, win.tune)
+    and rules.ends_rhyme(answer)
 }
 
 pub fn Contest.new(seed: Int) -> Contest {
@@ -330,7 +333,7 @@ pub fn Contest.name_winner(edit self, winner: Tuner) {
   claim if succeeds {
     @last_win is some(win)
       and win.winner == winner
-      and rules.sings_boast((old self).verse(winner).couplets[0], win.boast)
+      and rules.sings_boast((old self).verse(winner).couplets[0], win.boast, win.tune)
   }
 
   // The drum goes to the winner alone, and the next begins afresh.
@@ -344,11 +347,12 @@ pub fn Contest.name_winner(edit self, winner: Tuner) {
   quoted_line = @mood.rng.below(2)
   winning_line = @verse(winner).couplets[0].lines[quoted_line]
   boast = winning_line.boast() else panic("a finished line has a boast")
-  @last_win = proof_only(Win { winner, boast })
+  tune = winning_line.tune()
+  @last_win = proof_only(Win { winner, boast, tune })
   @wins[Int(winner)] += 1
   @rounds = 0
   @kept = []
   @label = label.generate(edit @mood.rng)
   @verses = bare_verses(@label)
-  @verses[Int(winner.rival())].couplets.push(verse.answer_to(boast))
+  @verses[Int(winner.rival())].couplets.push(verse.answer_to(boast, tune))
 }

@@ -2,7 +2,7 @@ import ./boast { boasts }
 import ./model
 import ./phrase { Phrase }
 import ./rhyme
-import ./samples { texts }
+import ./samples { boasts_about, texts }
 import ./verse { Line }
 
 test "a round leaves both verses finished, and the next changes them both" (seed: u32) {
@@ -462,7 +462,7 @@ fn check_round(edit contest: Contest) {
 // that drive both of his couplets to the same few boasts.
 fn crowding_word(contest: Contest, edit rng: random.Rng) -> Text {
   quote = contest.verse(:fitz).couplets[1].lines[0].form.choices_in(:tail)[1].phrase.words
-  rivals = boasts.map(boast => Phrase(boast.marked).words).filter(words => {
+  rivals = boasts_about(none).map(sung => sung.words()).filter(words => {
     words == quote or rhyme.rhymes(words[words.size - 1], quote[quote.size - 1])
   })
 

@@ -3,7 +3,7 @@ import ./boast { boasts }
 import ./grammar { Form }
 import ./label { WarningKind }
 import ./phrase { Phrase }
-import ./samples { every_warning }
+import ./samples { every_boast, every_warning }
 
 fn add_phrases(edit phrases: Set<Phrase>, form: Form) {
   for choices in form.choices { phrases.extend(choices.map(choice => choice.phrase)) }
@@ -12,8 +12,8 @@ fn add_phrases(edit phrases: Set<Phrase>, form: Form) {
 pub fn every_phrase() -> List<Phrase> {
   var phrases = Set<Phrase>()
   for warning in every_warning() { add_phrases(edit phrases, grammar.form_of(warning)) }
-  for at in 0..boasts.size {
-    (quoting, retorting) = grammar.answer_forms(at)
+  for sung in every_boast() {
+    (quoting, retorting) = grammar.answer_forms(sung.at, sung.tune)
     add_phrases(edit phrases, quoting)
     add_phrases(edit phrases, retorting)
   }
@@ -72,6 +72,7 @@ const pronunciations = Set.of(phrases_with_every_word().flat_map(p => stresses_b
 // `every_phrase` takes too long for a constant, and most of its grammars share their words.
 fn phrases_with_every_word() -> List<Phrase> {
   var marked = Set.of(boasts.map(boast => boast.retort))
+  marked.extend(every_boast().map(sung => sung.marked()))
   for warning in every_warning() {
     marked.extend(warning.subjects + warning.predicates + [warning.small_print])
   }

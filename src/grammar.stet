@@ -8,6 +8,7 @@ import ./boast { Boast, BoastKind, Theme, boasts }
 import ./label { Warning, WarningKind }
 import ./phrase { Phrase }
 import ./rules
+import ./tune { Tune }
 
 pub type Slot = front | head | body | aside | tail
 
@@ -19,6 +20,7 @@ pub type Favor =
 pub data Choice {
   phrase: Phrase,
   boast: Size? = none,  // the position in `boasts` of the one that it holds
+  tune: Tune? = none,   // the one that its boast names
   favor: Favor = :welcome,
 }
 
@@ -62,6 +64,7 @@ table stand_in_verbs(kind: WarningKind) -> List<Text> {
 // What joins a boast to the warning before it.
 table links_after(warning: WarningKind, boast: BoastKind) -> List<Text> {
   _        | :flourish => [""]
+  _        | :dare     => [";"]
   :order   | _         => [";", ", for"]
   :fluid   | :brag     => [";", ", for", ", and"]
   :fluid   | :jab      => [";", ", while"]
@@ -72,6 +75,7 @@ table links_after(warning: WarningKind, boast: BoastKind) -> List<Text> {
 // What joins a boast to the warning after it.
 table links_before(warning: WarningKind, boast: BoastKind) -> List<Text> {
   _        | :flourish => [","]
+  _        | :dare     => [";"]
   :order   | _         => [";", ", so"]
   :fitting | :brag     => [";", ", but"]
   _        | _         => [";", ", and"]
@@ -120,6 +124,7 @@ const spare_retorts: List<Text> = [
 
 table links_after_retort(boast: BoastKind) -> List<Text> {
   :brag or :jab => [";", ", and"]
+  :dare         => [";"]
   :flourish     => []
 }
 
@@ -127,15 +132,18 @@ table links_after_retort(boast: BoastKind) -> List<Text> {
 //
 //     You told the whole panyard, "My hammer is king."
 //     Then call an election; I teach steel to sing.
-pub fn answer_forms(winning_boast: Size) -> (Form, Form) {
-  claim rules.must_quote(result.0, winning_boast)
+pub fn answer_forms(winning_boast: Size, tune: Tune? = none) -> (Form, Form) {
+  require boasts[winning_boast].suits(tune)
+
+  claim rules.must_quote(result.0, winning_boast, tune)
 
   winning = boasts[winning_boast]
   nothing = Choice { phrase: Phrase {} }
-  said = Phrase(winning.marked)
+  said = Phrase(winning.about(tune))
   quote = Choice {
     phrase: Phrase { ..said, text: "\"{phrase.capitalized(said.text)}\"" },
     boast: winning_boast,
+    tune,
   }
 
   spares = spare_retorts.map(marked => Choice { phrase: Phrase(marked), favor: :last_resort })
@@ -179,6 +187,7 @@ fn makeshifts(marked: [Text]) -> List<Choice> { marked.map(text => makeshift(tex
 fn with_boasts(wordings: fn(Boast) -> List<Text>) -> List<Choice> {
   var choices: List<Choice> = [Choice { phrase: Phrase {} }]
   for at, boast in boasts {
+    if not boast.suits(none) { continue }
     for marked in wordings(boast) {
       choices.push(Choice { phrase: Phrase(marked.trim()), boast: at })
     }

@@ -2,7 +2,7 @@ import random
 import ./boast { Tuner, boasts }
 import ./label { Label }
 import ./phrase { Phrase }
-import ./samples { brief_label, every_warning, texts }
+import ./samples { brief_label, every_boast, every_warning, texts }
 import ./taste { Heard }
 
 fn blows_for(label: Label, tuner: Tuner, seed: Int) -> List<Blow>? {
@@ -27,13 +27,13 @@ test "the same label gives many different verses" {
 
 test "every boast can be answered with its own retort" {
   var rng = random.new(1)
-  unanswered = List.filled_by(boasts.size, at => at).filter(at => {
-    var answer = verse.answer_to(at)
-    for word in Phrase(boasts[at].retort).words { answer.keep(word) }
+  unanswered = every_boast().filter(sung => {
+    var answer = verse.answer_to(sung.at, sung.tune)
+    for word in Phrase(boasts[sung.at].retort).words { answer.keep(word) }
     finish(answer, Taste(:ivy, answer, Heard(), edit rng)) is none
   })
 
-  expect unanswered.map(at => boasts[at].marked) == []
+  expect unanswered.map(sung => sung.marked()) == []
 }
 
 test "late in the night, an answer still uses the retort that was written for the boast" {
@@ -41,12 +41,12 @@ test "late in the night, an answer still uses the retort that was written for th
   var rng = random.new(1), heard = Heard()
   for _ in 0..10 * boasts.size { heard.note(rng.below(boasts.size)) }
   tuner = each(Tuner.all)
-  evaded = List.filled_by(boasts.size, at => at).filter(at => {
-    answer = verse.answer_to(at)
+  evaded = every_boast().filter(sung => {
+    answer = verse.answer_to(sung.at, sung.tune)
     blows = finish(answer, Taste(tuner, answer, heard, edit rng)) else panic("no answer")
     end = after(answer, blows) else panic("a blow isn't allowed")
-    not end.lines[1].words().starts_with(Phrase(boasts[at].retort).words)
+    not end.lines[1].words().starts_with(Phrase(boasts[sung.at].retort).words)
   })
 
-  expect evaded.map(at => boasts[at].marked) == []
+  expect evaded.map(sung => sung.marked()) == []
 }

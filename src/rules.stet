@@ -7,6 +7,7 @@ import ./label { Label }
 import ./meter
 import ./phrase { Phrase }
 import ./rhyme
+import ./tune { Tune }
 import ./verse { Couplet, Line, Pointer, Spot, Verse }
 
 // What stands in one of a line's five slots.
@@ -134,18 +135,19 @@ pub spec fn is_pointed_at(line: Line, slot: Int, pointer: Pointer) -> Bool {
   }
 }
 
-pub spec fn sings_boast(couplet: Couplet, boast: Size) -> Bool {
+pub spec fn sings_boast(couplet: Couplet, boast: Size, tune: Tune?) -> Bool {
   any line in couplet.lines {
-    standing(line, 0).boast == boast or standing(line, 4).boast == boast
+    (standing(line, 0).boast == boast and standing(line, 0).tune == tune)
+      or (standing(line, 4).boast == boast and standing(line, 4).tune == tune)
   }
 }
 
-pub spec fn is_quote(choice: Choice, boast: Size) -> Bool {
-  boast < boasts.size and choice.phrase.words == Phrase(boasts[boast].marked).words
+pub spec fn is_quote(choice: Choice, boast: Size, tune: Tune?) -> Bool {
+  boast < boasts.size and choice.phrase.words == Phrase(boasts[boast].about(tune)).words
 }
 
 // A finished line has to have a boast, and the only one in this grammar is the quotation.
-pub spec fn must_quote(form: Form, boast: Size) -> Bool {
+pub spec fn must_quote(form: Form, boast: Size, tune: Tune?) -> Bool {
   (every choice in form.choices[0] { choice.boast is none })
-    and every choice in form.choices[4] { choice.boast is none or is_quote(choice, boast) }
+    and every choice in form.choices[4] { choice.boast is none or is_quote(choice, boast, tune) }
 }

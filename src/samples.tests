@@ -1,11 +1,35 @@
 // Helpers for tests that set a couplet up by hand.
+import ./boast { boasts }
 import ./grammar { Slot }
 import ./label { Label, Warning, WarningKind }
+import ./phrase { Phrase }
+import ./tune { Tune }
 import ./verse { Blow, Couplet, LineIndex, Spot }
 
 // Every warning that a label can carry.
 pub fn every_warning() -> List<Warning> {
   WarningKind.all.flat_map(kind => label.warnings_of(kind)).flat_map(w => w.padded_forms() + [w])
+}
+
+pub fn taught(typed: Str) -> Tune { tune.parse(typed) else panic("the word isn't well marked") }
+
+// A word of each shape, none of which is in the stock.
+pub const shapes: List<Text> = ["love", "MAN-go", "u-NITE", "CAR-ni-val", "ca-LYP-so", "tri-ni-DAD"]
+
+// A boast as it's sung, by its position in `boasts`.
+pub data Sung { at: Size, tune: Tune? }
+
+pub fn Sung.marked(self) -> Text { boasts[@at].about(@tune) }
+
+pub fn Sung.words(self) -> List<Text> { Phrase(@marked()).words }
+
+pub fn boasts_about(tune: Tune?) -> List<Sung> {
+  List.filled_by(boasts.size, at => Sung { at, tune }).filter(sung => boasts[sung.at].suits(tune))
+}
+
+// One that names a tune is here once for each shape of word that it suits.
+pub fn every_boast() -> List<Sung> {
+  boasts_about(none) + shapes.flat_map(typed => boasts_about(taught(typed)))
 }
 
 pub fn label_reading(first: Str, second: Str) -> Label {

@@ -1,7 +1,7 @@
 import random
 import ./grammar { Form }
 import ./label { Label }
-import ./samples { every_warning }
+import ./samples { boasts_about, every_warning }
 import ./taste { Heard }
 
 // There are too many labels to try them all. But if every warning can end on each of two words that
@@ -74,7 +74,7 @@ test "the search finds a couplet whenever trying every line would" {
   set_time_limit(120s)
   var rng = random.new(1), found = 0
   for _ in 0..300 {
-    first_boast = rng.below(boasts.size)
+    first_boast = rng.below(boasts_about(none).size)
     forms =
       label.generate(edit rng).warnings.map(w => thinned(grammar.form_of(w), first_boast, edit rng))
     var couplet = Couplet(forms[0], forms[1])

@@ -43,7 +43,9 @@ pub fn Taste.ban(edit self, index: LineIndex, words: [Text]) { @banned[index] = 
 // The whims are drawn afresh for every attempt, so the same label gives a different verse each
 // time.
 pub fn Taste.new(tuner: Tuner, couplet: Couplet, heard: Heard, edit rng: random.Rng) -> Taste {
-  likings = List.filled_by(boasts.size, at => {
+  // The boasts that name a tune use up no random numbers until there's one to name.
+  is_taught = couplet.could_name_tune()
+  likings = List.filled_by(boasts.count(boast => is_taught or not boast.names_tune()), at => {
     voice_merit(tuner, boasts[at]) + rng.below(40) - 70 * heard.counts[at]
   })
 

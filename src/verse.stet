@@ -5,6 +5,7 @@ import ./meter
 import ./phrase
 import ./rhyme
 import ./rules
+import ./tune { Tune }
 
 // A line is a pick from each slot of its grammar, so it can't hold anything else.
 pub data Line { form: Frozen<Form>, picks: [Size; 5] = [0; 5] }
@@ -47,6 +48,9 @@ pub fn Line.boast(self) -> Size? { @choice(:front).boast else @choice(:tail).boa
 pub fn Line.boast_slot(self) -> Slot {
   if @choice(:front).boast is none { :tail } else { :front }
 }
+
+// Returns the tune that the line's boast names.
+pub fn Line.tune(self) -> Tune? { @choice(@boast_slot()).tune }
 
 // Returns the slot that holds these words, or the longest of them if they run across slots.
 pub fn Line.slot_of(self, wanted: [Text]) -> Slot? {
@@ -112,8 +116,8 @@ pub fn from_label(label: Label) -> Couplet {
 }
 
 // Two blank lines, in which a loser will answer one of the winner's boasts.
-pub fn answer_to(winning_boast: Size) -> Couplet {
-  (quoting, retorting) = grammar.answer_forms(winning_boast)
+pub fn answer_to(winning_boast: Size, tune: Tune? = none) -> Couplet {
+  (quoting, retorting) = grammar.answer_forms(winning_boast, tune)
   Couplet(quoting, retorting)
 }
 
@@ -132,6 +136,10 @@ pub fn Couplet.could_use(self, word: Text) -> Bool {
   @lines.any(
     line => line.form.choices.any(slot => slot.any(choice => choice.phrase.words.has(word)))
   )
+}
+
+pub fn Couplet.could_name_tune(self) -> Bool {
+  @lines.any(line => line.form.choices.any(slot => slot.any(choice => choice.tune is not none)))
 }
 
 pub fn Couplet.keep(edit self, word: Text) {
