@@ -24,14 +24,25 @@ pub data Choice {
   favor: Favor = :welcome,
 }
 
+// What a line is for, which decides how it takes a boast.
+pub type Role = warning(WarningKind) | quotation | retort
+
 // The grammar of one line. A line begins with the first choice in each slot.
 pub data Form {
   choices: [List<Choice>; 5],
   warning: List<Text>,  // the words that the line has to be recognized by, and none in an answer
   theme: Theme?,
+  role: Role,
 } where choices.all(slot => not slot.is_empty())
 
 pub fn Form.choices_in(self, slot: Slot) -> [Choice] { @choices[Int(slot)] }
+
+// The same grammar, with the boasts about a tune after its other choices.
+pub fn Form.with_tune(self, tune: Tune) -> Form {
+  var choices = @choices
+  for slot in [Slot.front, Slot.tail] { choices[Int(slot)] += boast_choices(@role, slot, tune) }
+  Form { ..self, choices }
+}
 
 const lead_ins: List<Text> = [
   "just", "now", "I *warn you,", "I *beg you,", "be *wise and", "take *heed and",
@@ -85,6 +96,7 @@ pub fn form_of(warning: Warning) -> Form {
   claim result.warning == warning.words()
 
   kind = warning.kind
+  role = Role.warning(kind)
   heads = if kind == :order {
     optional(if warning.is_polite { "please" } else { "" }, lead_ins)
   } else {
@@ -93,14 +105,15 @@ pub fn form_of(warning: Warning) -> Form {
 
   Form {
     choices: [
-      with_boasts(boast => links_before(kind, boast.kind).map(link => "{boast.marked}{link}")),
+      with_boasts(role, :front),
       heads,
       from_label(warning.predicates) + makeshifts(stand_in_verbs(kind)),
       optional(warning.small_print, asides),
-      with_boasts(boast => links_after(kind, boast.kind).map(link => "{link} {boast.marked}")),
+      with_boasts(role, :tail),
     ],
     warning: warning.words(),
     theme: warning.theme,
+    role,
   }
 }
 
@@ -148,18 +161,18 @@ pub fn answer_forms(winning_boast: Size, tune: Tune? = none) -> (Form, Form) {
 
   spares = spare_retorts.map(marked => Choice { phrase: Phrase(marked), favor: :last_resort })
   retorts = [nothing, Choice { phrase: Phrase(winning.retort) }] + spares
-  comebacks =
-    with_boasts(boast => links_after_retort(boast.kind).map(link => "{link} {boast.marked}"))
   (
     Form {
       choices: [[nothing], optional("", reminders), [nothing], [nothing], [nothing, quote]],
       warning: [],
       theme: none,
+      role: :quotation,
     },
     Form {
-      choices: [[nothing], [nothing], retorts, [nothing], comebacks],
+      choices: [[nothing], [nothing], retorts, [nothing], with_boasts(:retort, :tail)],
       warning: [],
       theme: none,
+      role: :retort,
     },
   )
 }
@@ -183,15 +196,32 @@ fn makeshift(marked: Str) -> Choice { Choice { phrase: Phrase(marked), favor: :m
 
 fn makeshifts(marked: [Text]) -> List<Choice> { marked.map(text => makeshift(text)) }
 
-// The choices for a slot that begins empty, and may take any boast in each of its wordings.
-fn with_boasts(wordings: fn(Boast) -> List<Text>) -> List<Choice> {
-  var choices: List<Choice> = [Choice { phrase: Phrase {} }]
+// The choices for a slot that begins empty, and may take any boast that names no tune.
+fn with_boasts(role: Role, slot: Slot) -> List<Choice> {
+  [Choice { phrase: Phrase {} }] + boast_choices(role, slot, none)
+}
+
+// Each wording of each boast that suits the tune.
+fn boast_choices(role: Role, slot: Slot, tune: Tune?) -> List<Choice> {
+  var choices = List<Choice>()
   for at, boast in boasts {
-    if not boast.suits(none) { continue }
-    for marked in wordings(boast) {
-      choices.push(Choice { phrase: Phrase(marked.trim()), boast: at })
+    if not boast.suits(tune) { continue }
+    said = boast.about(tune)
+    for link in links(role, slot, boast.kind) {
+      marked = if slot == :front { "{said}{link}" } else { "{link} {said}" }
+      choices.push(Choice { phrase: Phrase(marked.trim()), boast: at, tune })
     }
   }
 
   choices
+}
+
+// There are none for a slot that takes no boast of the tuner's choosing.
+fn links(role: Role, slot: Slot, boast: BoastKind) -> List<Text> {
+  match (role, slot) {
+    (:warning(kind), :front) => links_before(kind, boast)
+    (:warning(kind), :tail) => links_after(kind, boast)
+    (:retort, :tail) => links_after_retort(boast)
+    else => []
+  }
 }

@@ -2,11 +2,17 @@
 // against each other.
 import ./ear { every_phrase, stresses_by_word, syllables_in }
 import ./rhyme
-import ./samples { every_warning }
+import ./samples { every_warning, shapes, taught }
+
+fn with_every_shape(take form: Form) -> Form {
+  var learned = form
+  for typed in shapes { learned = learned.with_tune(taught(typed)) }
+  learned
+}
 
 test "each line begins as its warning, and no slot has the same words twice" {
   for warning in every_warning() {
-    form = form_of(warning)
+    form = with_every_shape(form_of(warning))
     expect phrase.sentence(form.choices.map(choices => choices[0].phrase)) == warning.text()
     for choices in form.choices {
       expect Set.of(choices.map(choice => choice.phrase.words)).size == choices.size
@@ -20,8 +26,8 @@ test "a choice has the words of the boast that it names, and at most a link besi
   forms = WarningKind.all.map(kind => form_of(label.warnings_of(kind)[0]))
     + [answer_forms(0).0, answer_forms(0).1]
   for form in forms {
-    for choice in form.choices.flatten() {
-      said = Phrase(boasts[choice.boast else continue].marked).words
+    for choice in with_every_shape(form).choices.flatten() {
+      said = Phrase(boasts[choice.boast else continue].about(choice.tune)).words
       words = choice.phrase.words
       expect words.size <= said.size + 1 and (words.starts_with(said) or words.ends_with(said))
     }

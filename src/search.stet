@@ -1,9 +1,7 @@
 // Finds the finished couplet that best suits a taste. It weighs every line that the grammar has, so
 // if it finds none, there's none to find.
-import ./boast { boasts }
 import ./grammar { Slot }
 import ./meter { Progress }
-import ./phrase { Phrase }
 import ./rhyme { Ending }
 import ./taste { Taste }
 import ./verse { Couplet, Line, LineIndex, Spot }
@@ -63,10 +61,10 @@ fn as_candidate(opening: Opening, kept: [Text]) -> Candidate? {
   }
 }
 
-// Two boasts about the same hammer or the same tenor sound as if the tuner had run dry.
+// Two boasts about the same hammer or the same tune sound as if the tuner had run dry.
 fn echo_penalty(first: Candidate, second: Candidate) -> Int {
-  others = Phrase(boasts[second.boast].marked).words
-  30 * Phrase(boasts[first.boast].marked).words.count(word => word.size >= 4 and others.has(word))
+  others = second.line.boast_words()
+  30 * first.line.boast_words().count(word => word.size >= 4 and others.has(word))
 }
 
 pub fn best_lines(couplet: Couplet, taste: Taste, can_reach: fn([Line; 2]) -> Bool) -> [Line; 2]? {

@@ -1,8 +1,9 @@
 import random
 import ./grammar { Form }
 import ./label { Label }
-import ./samples { boasts_about, every_warning }
+import ./samples { boasts_about, every_warning, shapes, taught }
 import ./taste { Heard }
+import ./phrase
 
 // There are too many labels to try them all. But if every warning can end on each of two words that
 // rhyme, then any two warnings make a couplet.
@@ -18,6 +19,21 @@ test "any two warnings make a couplet" {
     // The judge may keep any word of the label, so each has to fit in some line.
     lost = phrase.words_of(warning.text()).filter(word => not found.any(c => c.line.has_word(word)))
     expect (warning.text(), lost) == (warning.text(), [])
+  }
+}
+
+// By the test above, any other warning has a line to go with that one.
+test "every warning has a line for a tune that rhymes with \"king\", unless its beat comes third" {
+  set_time_limit(120s)
+  var rng = random.new(1)
+  tunes = shapes.map(typed => taught(typed)).filter(tune => tune.beat < 2)
+  for warning in every_warning() {
+    var couplet = verse.from_label(Label { warnings: [warning, warning] })
+    for tune in tunes { couplet = couplet.with_tune(tune) }
+    fitting = candidates(couplet, 0, Taste(:fitz, couplet, Heard(), edit rng))
+      .filter(candidate => candidate.ending.sound == rhyme.ending_of("king")?.sound)
+      .filter_map(candidate => candidate.line.tune())
+    expect (warning.text(), tunes.filter(tune => not fitting.has(tune))) == (warning.text(), [])
   }
 }
 
@@ -39,7 +55,7 @@ fn thinned(form: Form, first_boast: Int, edit rng: random.Rng) -> Form {
     })
   }
 
-  Form { choices, warning: form.warning, theme: form.theme }
+  Form { ..form, choices }
 }
 
 // Tries every mix of picks, with none of the search's shortcuts.

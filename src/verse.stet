@@ -1,8 +1,9 @@
 // The verse on a drum, the blows that change it, and what it takes to call it finished.
+import ./boast { boasts }
 import ./grammar { Choice, Form, Slot }
 import ./label { Label }
 import ./meter
-import ./phrase
+import ./phrase { Phrase }
 import ./rhyme
 import ./rules
 import ./tune { Tune }
@@ -51,6 +52,15 @@ pub fn Line.boast_slot(self) -> Slot {
 
 // Returns the tune that the line's boast names.
 pub fn Line.tune(self) -> Tune? { @choice(@boast_slot()).tune }
+
+// The words of the line's boast, without its link.
+pub fn Line.boast_words(self) -> List<Text> {
+  Phrase(boasts[@boast() else return []].about(@tune())).words
+}
+
+fn Line.with_tune(self, tune: Tune) -> Line {
+  Line { form: Frozen.of(@form.with_tune(tune)), picks: @picks }
+}
 
 // Returns the slot that holds these words, or the longest of them if they run across slots.
 pub fn Line.slot_of(self, wanted: [Text]) -> Slot? {
@@ -119,6 +129,11 @@ pub fn from_label(label: Label) -> Couplet {
 pub fn answer_to(winning_boast: Size, tune: Tune? = none) -> Couplet {
   (quoting, retorting) = grammar.answer_forms(winning_boast, tune)
   Couplet(quoting, retorting)
+}
+
+// The couplet as it stands, for a tuner who may now boast about this tune.
+pub fn Couplet.with_tune(self, tune: Tune) -> Couplet {
+  Couplet { lines: [@lines[0].with_tune(tune), @lines[1].with_tune(tune)], kept: @kept }
 }
 
 pub fn Couplet.choice(self, spot: Spot) -> read Choice { @lines[spot.line].choice(spot.slot) }

@@ -1,4 +1,4 @@
-import ./samples { blow_for, brief_label, finished_couplet, put, texts }
+import ./samples { blow_for, brief_label, finished_couplet, put, taught, texts }
 
 test "a couplet begins as the label" {
   couplet = from_label(brief_label())
@@ -72,7 +72,7 @@ test "words are traced to their slot" {
 // The stock has no line that keeps just half of its warning, so this one is given other warnings.
 fn is_recognizable_as(warning: Str) -> Bool {
   line = finished_couplet().lines[1]  // My hammer is king, and the contents won't settle.
-  form = Form { choices: line.form.choices, warning: phrase.words_of(warning), theme: none }
+  form = Form { ..line.form, warning: phrase.words_of(warning) }
   Line { form: Frozen.of(form), picks: line.picks }.is_recognizable()
 }
 
@@ -94,4 +94,18 @@ test "a pointer means the first place where its words stand, or a line's boast" 
   expect sung.spot_at(:line(1)) == (0, Spot { line: 0, slot: :tail })
   expect sung.spot_at(:line(2)) == (0, Spot { line: 1, slot: :front })
   expect sung.spot_at(:line(each(Int.min_value(), 0, 3, Int.max_value()))) is none
+}
+
+test "a couplet that learns a tune stands as it was, and can then take a boast about it" {
+  var couplet = finished_couplet()
+  couplet.keep("settle")
+  expect not couplet.could_use("mango")
+
+  couplet = couplet.with_tune(taught("MAN-go"))
+  expect texts(couplet) == texts(finished_couplet()) and couplet.kept == ["settle"]
+
+  put(edit couplet, 1, :front, "I make 'Mango' ring sweet, and")
+  expect texts(couplet)[1] == "I make 'Mango' ring sweet, and the contents won't settle."
+  expect couplet.is_finished() and couplet.has_word("mango")
+  expect couplet.lines[1].tune() == taught("MAN-go") and couplet.lines[0].tune() is none
 }
