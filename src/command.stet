@@ -1,25 +1,31 @@
 // What the judge can say.
 import ./boast { Tuner }
 import ./phrase
+import ./tune { Tune }
 import ./verse { Pointer }
 
 pub type Command =
   | round
   | keep(Text)
+  | teach(Tune?)  // none if the word isn't marked as it should be
   | whack(List<Tuner>, Pointer)
   | winner(Tuner)
   | show
   | help
   | quit
 
-// Case and punctuation don't matter, so a word can be pasted straight from a verse.
+// Case and punctuation don't matter, so a word can be pasted straight from a verse. Only a taught
+// word's capitals count.
 pub fn parse(line: Str) -> Command? {
   if line.is_blank() { return :round }
 
-  words = phrase.words_of(with_straight_quotes(line))
+  typed = phrase.bare_words(with_straight_quotes(line))
+  words = typed.map(word => word.lower_ascii())
   match words.map(word => word[..]) {
     ["go"] => :round
     ["keep", word] => :keep(word)
+    ["teach", _] => :teach(tune.parse(typed[1]))
+    ["teach", ..] => :teach(none)
     ["whack", ..] => parse_whack(words[1..])
     ["show"] => :show
     ["help"] => :help
@@ -49,6 +55,9 @@ expect parse("Ivy") == :winner(:ivy) and parse("winner fitz") == :winner(:fitz)
 expect parse("Fitz wins.") == :winner(:fitz)
 expect parse("winner nobody") is none and parse("sing") is none
 expect parse("keep \"Won’t\"") == :keep("won't") and parse("keep") is none
+expect parse("Teach \"To-BA-go\".") is some(:teach(some(taught))) and taught.word() == "tobago"
+expect parse("teach wins") is some(:teach(some(_)))
+expect parse("teach") == :teach(none) and parse("teach sweet MAN-go") == :teach(none)
 expect parse("whack Ivy my tenor") == :whack([:ivy], :words(["my", "tenor"]))
 expect parse("whack Fitz's line 2") == :whack([:fitz], :line(2))
 expect parse("whack 1") == :whack([:fitz, :ivy], :line(1))
@@ -61,6 +70,7 @@ test "the marks around the judge's words make no difference" {
     ("keep", "thunder"),
     ("keep", "won't"),
     ("keep", "won’t"),
+    ("teach", "ca-LYP-so"),
     ("whack ivy", "my pan's in fine fettle"),
     ("whack", "2"),
     ("winner", "ivy"),

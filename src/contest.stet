@@ -213,6 +213,32 @@ fn Mood.first_draft(edit self, tuner: Tuner, verse: Verse) -> Draft {
   Draft { sketches }.varied()
 }
 
+// What came of teaching a word. It isn't learned if the tuners could keep it without that.
+pub data Lesson { is_learned: Bool, strokes: List<Stroke> }
+
+// Has both tuners keep a word, as the name of a tune if they can't keep it as it is.
+pub fn Contest.teach(edit self, tune: Tune) -> Lesson {
+  strokes = @keep(tune.word()) catch refusal {
+    if refusal is :already_kept(_) { fail refusal }
+    return Lesson { is_learned: true, strokes: @keep_as_tune(tune) }
+  }
+
+  Lesson { is_learned: false, strokes }
+}
+
+fn Contest.keep_as_tune(edit self, tune: Tune) -> List<Stroke> {
+  var trial = copy self
+  trial.learn(tune)
+  strokes = trial.keep(tune.word())
+  self = trial
+  strokes
+}
+
+// The boasts about the tune stay in the grammar until the next drum brings a new one.
+fn Contest.learn(edit self, tune: Tune) {
+  @verses = [@verses[0].with_tune(tune), @verses[1].with_tune(tune)]
+}
+
 // Has both tuners keep a word. Anyone whose verse lacks it works it in at once, or in the first
 // round.
 pub fn Contest.keep(edit self, word: Text) -> List<Stroke> {

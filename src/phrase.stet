@@ -12,8 +12,11 @@ const punctuation = ascii_set(",;:.!?\"'[]()")
 const pauses = ascii_set(",;")
 
 // Returns the words of a text, in the form in which words are compared.
-pub fn words_of(text: Str) -> List<Text> {
-  text.words().map(word => word.trim_chars(punctuation).lower_ascii()).filter(w => not w.is_empty())
+pub fn words_of(text: Str) -> List<Text> { bare_words(text.lower_ascii()) }
+
+// The same, with their capitals.
+pub fn bare_words(text: Str) -> List<Text> {
+  text.words().map(word => "{word.trim_chars(punctuation)}").filter(word => not word.is_empty())
 }
 
 pub fn Phrase.new(marked: Str) -> Phrase {

@@ -3,6 +3,7 @@ import printf
 import ./boast { Tuner }
 import ./contest { Contest, Refusal }
 import ./stroke { Change, Move, Stroke }
+import ./tune { Tune }
 import ./verse { Line }
 
 pub const welcome: Text = """
@@ -17,6 +18,7 @@ pub const welcome: Text = """
 pub const help: Text = """
   (Enter), or go    call a round: the first makes a verse, the rest top it
   keep WORD         both must keep this word, from a verse or your own head
+  teach WORD        have both keep a new word, as in: teach ca-LYP-so
   whack NAME WORDS  demand another whack there, as in: whack ivy my tenor
   whack NAME LINE   the same for a line's boast, as in: whack fitz 2
                     (leave out the name, and both take a whack)
@@ -26,6 +28,9 @@ pub const help: Text = """
   """
 
 pub const not_understood: Text = "The tuners look at each other. Type help for what to say."
+
+pub const badly_marked: Text =
+  "Mark up to three syllables, with the beat in capitals, as in: teach ca-LYP-so"
 
 pub fn prompt(contest: Contest) -> Text {
   if contest.is_hammered() {
@@ -43,7 +48,7 @@ pub fn refusal(contest: Contest, reason: Refusal) -> Text {
       "{tuner.title} can't change that without losing the verse, a kept word or a quote."
     :already_kept(word) => "They're already keeping {quoted(word)}."
     :unknown_word(word) =>
-      "Neither has a dent for {quoted(word)}. Try a word from the label or a verse."
+      "Neither has a dent for {quoted(word)}. Teach them its beat, as in: teach ca-LYP-so"
     :cannot_keep(word) if contest.kept.is_empty() =>
       "They can't both make {quoted(word)} fit this label."
     :cannot_keep(word) => "They can't both fit {quoted(word)} in beside {kept_words(contest)}."
@@ -54,6 +59,8 @@ pub fn refusal(contest: Contest, reason: Refusal) -> Text {
 fn quoted(word: Str) -> Text { "\"{printf.replace_control_chars(word)}\"" }
 
 fn kept_words(contest: Contest) -> Text { contest.kept.map(word => quoted(word)).join(", ") }
+
+pub fn trying_over(tune: Tune) -> Text { "The tuners try it over: {tune.sounded_out()}." }
 
 pub fn keeping(word: Str) -> Text { "You chalk {quoted(word)} on both drums. It has to stay." }
 

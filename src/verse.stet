@@ -223,6 +223,10 @@ pub fn Verse.lines(self) -> List<Line> {
   @couplets.flat_map(couplet => couplet.lines.list())
 }
 
+pub fn Verse.with_tune(self, tune: Tune) -> Verse {
+  Verse { couplets: @couplets.map(couplet => couplet.with_tune(tune)) }
+}
+
 pub fn Verse.is_finished(self) -> Bool { @couplets.all(couplet => couplet.is_finished()) }
 
 pub fn Verse.has_word(self, word: Text) -> Bool { @couplets.any(couplet => couplet.has_word(word)) }

@@ -41,10 +41,12 @@ fn Yard.obey(edit self, order: Command) -> List<Text> {
       idlers = Tuner.all.filter(tuner => not has_struck(strokes, tuner))
       ["--- Round {@contest.rounds} ---"] + @remarks(idlers, :stands_pat) + @race(strokes)
     }
-    :keep(word) => {
-      strokes = @contest.keep(word)
-      opening: List<Text> = [show.keeping(word), @remark_from_either(:keep)]
-      if strokes.is_empty() { opening } else { opening + @race(strokes) }
+    :keep(word) => @chalk(word, @contest.keep(word))
+    :teach(none) => [show.badly_marked]
+    :teach(some(tune)) => {
+      lesson = @contest.teach(tune)
+      keeping = @chalk(tune.word(), lesson.strokes)
+      if lesson.is_learned { [show.trying_over(tune)] + keeping } else { keeping }
     }
     :whack(tuners, pointer) => {
       before = copy @contest.verses
@@ -64,6 +66,12 @@ fn Yard.obey(edit self, order: Command) -> List<Text> {
     :help => [show.help]
     :quit => @close()
   }
+}
+
+// A newly kept word, and any blows that worked it in.
+fn Yard.chalk(edit self, word: Str, strokes: [Stroke]) -> List<Text> {
+  opening: List<Text> = [show.keeping(word), @remark_from_either(:keep)]
+  if strokes.is_empty() { opening } else { opening + @race(strokes) }
 }
 
 fn Yard.roll_in(edit self) -> List<Text> { [show.drum(@contest), @remark_from_either(:new_drum)] }

@@ -317,7 +317,7 @@ test "any line at all gets an answer, and no control character is echoed" (
   rest: Text,
 ) {
   var yard = Yard(1)
-  for line in [command, "keep {rest}", "keep \u{1b}{rest}", "whack {rest}"] {
+  for line in [command, "keep {rest}", "keep \u{1b}{rest}", "whack {rest}", "teach {rest}"] {
     passages = yard.hear(line)
     expect not passages.is_empty() and passages.all(passage => not passage.has(0x1b))
   }
@@ -411,4 +411,117 @@ test "a loser doesn't sing the same boast in lines 2 and 4" {
 test "Fitz doesn't mock the bass of a rival who tunes tenors" {
   fitz = verses_in(reply_to(1, [""])).split_text("\n\n")[1]
   expect not fitz.lower_ascii().contains("your bass")
+}
+
+// What's printed for each of these orders, without the prompts.
+fn replies_to(seed: Int, orders: [Text]) -> List<List<Text>> {
+  var yard = Yard(seed)
+  _ = yard.open()
+  orders.map(order => yard.hear(order).filter(passage => not passage.starts_with("Judge?")))
+}
+
+const no_dent: Text =
+  "Neither has a dent for \"mango\". Teach them its beat, as in: teach ca-LYP-so"
+
+const mark_up: Text =
+  "Mark up to three syllables, with the beat in capitals, as in: teach ca-LYP-so"
+
+test "a word that keep doesn't know can be taught, as help says" {
+  replies = replies_to(1, ["keep mango", "help", "teach MAN-go", "show"])
+  expect replies[0] == [no_dent]
+  expect replies[1][0].lines()[1..3] == [
+    "keep WORD         both must keep this word, from a verse or your own head",
+    "teach WORD        have both keep a new word, as in: teach ca-LYP-so",
+  ]
+  expect replies[2] == [
+    "The tuners try it over: MAN-go.",
+    "You chalk \"mango\" on both drums. It has to stay.",
+    "Ivy: \"A sound choice. I shall tune around it.\"",
+  ]
+  expect replies[3]
+    == ["The label said: Liquids may explode. Please report all leaks.\nBoth must keep: \"mango\""]
+}
+
+test "a taught word is already kept" {
+  expect replies_to(2, ["teach love", "keep love", "teach LOVE", "whack love"]) == [
+    [
+      "The tuners try it over: LOVE.",
+      "You chalk \"love\" on both drums. It has to stay.",
+      "Ivy: \"A sound choice. I shall tune around it.\"",
+    ],
+    ["They're already keeping \"love\"."],
+    ["They're already keeping \"love\"."],
+    ["Nobody has struck a blow yet. Press Enter to start the hammers."],
+  ]
+
+  expect replies_to(3, ["Teach \"To-BA-go\".", "teach TO-ba-go", "teach tobago", "show"]) == [
+    [
+      "The tuners try it over: to-BA-go.",
+      "You chalk \"tobago\" on both drums. It has to stay.",
+      "Ivy: \"Gladly. Spell it slowly for his hammer.\"",
+    ],
+    ["They're already keeping \"tobago\"."],
+    [mark_up],
+    [
+      "The label said: Seals may leak under pressure. Report all leaks.\nBoth must keep: \"tobago\"",
+    ],
+  ]
+}
+
+test "a badly marked word is refused, and leaves no trace" {
+  word = each(
+    "",
+    "mango",
+    "man-go",
+    "MAN-GO",
+    "MAN--go",
+    "CAR-nival",
+    "pan-o-RA-ma",
+    "r2d2",
+    "ca-FÉ",
+    "sweet MAN-go",
+    "loooooooong",
+  )
+  expect replies_to(4, ["teach {word}", "keep mango", ""])
+    == [[mark_up], [no_dent]] + replies_to(4, [""])
+}
+
+test "a word that they could keep anyway is just kept, whatever beat it's given" {
+  replies = replies_to(1, ["", "teach thun-DER", "teach THUN-der"])
+  expect replies == replies_to(1, ["", "keep thunder", "keep thunder"])
+  expect replies[1][0] == "You chalk \"thunder\" on both drums. It has to stay."
+}
+
+test "a word can be taught on a later drum" {
+  expect replies_to(5, ["", "ivy", "teach u-NIQUE", "show"])[2..] == [
+    [
+      "The tuners try it over: u-NIQUE.",
+      "You chalk \"unique\" on both drums. It has to stay.",
+      "Ivy: \"It will not move a hair.\"",
+    ],
+    ["The label said: Read the instructions. Fumes may spill.\nBoth must keep: \"unique\""],
+  ]
+}
+
+test "a word that's taught after a round is worked in at once, as the name of a tune" {
+  passages = reply_to(1, ["", "teach MAN-go"])
+  expect passages[..2] == ["The tuners try it over: MAN-go.", show.keeping("mango")]
+  expect verses_in(passages).split_text("\n\n")[1..].all(sung => sung.contains("'Mango' "))
+}
+
+test "a word of the stock that they can't both fit is sung as a tune" {
+  expect reply_to(1, ["keep thunder", "keep spoon"])[0].starts_with("They can't both")
+  expect verses_in(reply_to(1, ["keep thunder", "teach spoon", ""])).count("'Spoon' ") == 2
+
+  expect reply_to(1, ["", "ivy", "keep panyard"])[0].starts_with("They can't both")
+  expect verses_in(reply_to(1, ["", "ivy", "teach PAN-yard", ""])).count("'Panyard' ") >= 2
+}
+
+test "a word with no verse gets only keep's refusal, and leaves no trace" {
+  crowding: List<Text> = each(["teach love", "teach SO-ca"], ["teach love", "teach SO-ca", ""])
+  later: List<Text> = ["", "whack 1", "ivy", "keep mango", ""]
+  var replies = replies_to(1, crowding + ["teach MAN-go"] + later)
+  expect replies.remove(crowding.size)
+    == ["They can't both fit \"mango\" in beside \"love\", \"soca\"."]
+  expect replies == replies_to(1, crowding + later) and replies[replies.size - 2] == [no_dent]
 }
