@@ -43,6 +43,7 @@ pub type Contest {
   pub readonly rounds: Int = 0,        // on this drum
   pub readonly kept: List<Text> = [],  // on this drum
   pub readonly wins: [Int; 2] = [0, 0],
+  taught: Map<Text, Tune> = Map(),  // all evening, by word
   mood: Mood,
   last_win: ProofOnly<Win?> = proof_only(none),
 }
@@ -213,12 +214,28 @@ fn Mood.first_draft(edit self, tuner: Tuner, verse: Verse) -> Draft {
   Draft { sketches }.varied()
 }
 
+// Has both tuners keep a word, as the name of a tune if it was taught and they need to.
+pub fn Contest.keep(edit self, word: Text) -> List<Stroke> {
+  claim @kept == if succeeds { old @kept + [word] } else { old @kept }
+  claim if fails { identical(self, old self) }
+
+  // A word that both tuners already sing is never refused.
+  claim if old (@rounds > 0 and not @kept.has(word) and @verses.all(v => v.has_word(word))) {
+    succeeds
+  }
+
+  @keep_as_is(word) catch refusal {
+    if refusal is :already_kept(_) { fail refusal }
+    @keep_as_tune(@taught.get(word) else fail refusal)
+  }
+}
+
 // What came of teaching a word. It isn't learned if the tuners could keep it without that.
 pub data Lesson { is_learned: Bool, strokes: List<Stroke> }
 
-// Has both tuners keep a word, as the name of a tune if they can't keep it as it is.
+// Has both tuners keep a word, as the name of this tune if they can't keep it as it is.
 pub fn Contest.teach(edit self, tune: Tune) -> Lesson {
-  strokes = @keep(tune.word()) catch refusal {
+  strokes = @keep_as_is(tune.word()) catch refusal {
     if refusal is :already_kept(_) { fail refusal }
     return Lesson { is_learned: true, strokes: @keep_as_tune(tune) }
   }
@@ -229,7 +246,7 @@ pub fn Contest.teach(edit self, tune: Tune) -> Lesson {
 fn Contest.keep_as_tune(edit self, tune: Tune) -> List<Stroke> {
   var trial = copy self
   trial.learn(tune)
-  strokes = trial.keep(tune.word())
+  strokes = trial.keep_as_is(tune.word())
   self = trial
   strokes
 }
@@ -237,11 +254,12 @@ fn Contest.keep_as_tune(edit self, tune: Tune) -> List<Stroke> {
 // The boasts about the tune stay in the grammar until the next drum brings a new one.
 fn Contest.learn(edit self, tune: Tune) {
   @verses = [@verses[0].with_tune(tune), @verses[1].with_tune(tune)]
+  @taught[tune.word()] = tune
 }
 
-// Has both tuners keep a word. Anyone whose verse lacks it works it in at once, or in the first
-// round.
-pub fn Contest.keep(edit self, word: Text) -> List<Stroke> {
+// Keeps a word with the grammar that the tuners have. Anyone whose verse lacks it works it in at
+// once, or in the first round.
+fn Contest.keep_as_is(edit self, word: Text) -> List<Stroke> {
   claim @kept == if succeeds { old @kept + [word] } else { old @kept }
   claim if fails { identical(self, old self) }
 

@@ -525,3 +525,42 @@ test "a word with no verse gets only keep's refusal, and leaves no trace" {
     == ["They can't both fit \"mango\" in beside \"love\", \"soca\"."]
   expect replies == replies_to(1, crowding + later) and replies[replies.size - 2] == [no_dent]
 }
+
+// The tunes that one tuner's lines name, leaving out any quotation.
+fn tunes_sung(contest: Contest, tuner: Tuner) -> List<Text> {
+  lines = contest.verse(tuner).lines().filter(line => line.form.role != :quotation)
+  Set.of(lines.filter_map(line => line.tune()?.sounded_out())).keys()
+}
+
+fn yard_after(seed: Int, orders: [Text]) -> Yard {
+  var yard = Yard(seed)
+  for order in orders { _ = yard.hear(order) }
+  yard
+}
+
+test "a taught word is kept for one drum, and remembered all evening" {
+  var yard = yard_after(each(0..3), ["teach MAN-go", "", "ivy", "", "whack 1", "", "fitz", ""])
+  expect yard.contest.kept == [] and Tuner.all.all(tuner => tunes_sung(yard.contest, tuner) == [])
+
+  expect yard.hear("keep mango")[0] == show.keeping("mango")
+  expect tunes_sung(yard.contest, :fitz) == ["MAN-go"]
+  expect yard.contest.verse(:ivy).lines().any(line => line.tune()?.sounded_out() == "MAN-go")
+}
+
+test "a remembered word that doesn't fit is refused like any other, and keeps its beat" {
+  var yard = yard_after(1, ["teach MAN-go", "", "ivy", "teach love", "teach SO-ca"])
+  expect yard.hear(each("keep mango", "teach man-GO"))[0]
+    == "They can't both fit \"mango\" in beside \"love\", \"soca\"."
+
+  for order in ["", "ivy", "keep mango", ""] { _ = yard.hear(order) }
+  expect tunes_sung(yard.contest, :ivy) == ["MAN-go"]
+}
+
+test "a remembered word of the stock is sung as a tune only if it can't be kept plainly" {
+  taught: List<Text> = ["keep thunder", "teach spoon", "", "ivy"]
+  plain = yard_after(1, taught + [each("keep spoon", "teach spoon"), ""])
+  expect plain.contest.kept == ["spoon"] and tunes_sung(plain.contest, :ivy) == []
+
+  crowded = yard_after(1, taught + ["keep thunder", "keep spoon", ""])
+  expect tunes_sung(crowded.contest, :ivy) == ["SPOON"]
+}
