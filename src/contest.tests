@@ -3,7 +3,6 @@ import ./model
 import ./phrase { Phrase }
 import ./rhyme
 import ./samples { boasts_about, texts }
-import ./verse { Line }
 
 test "a round leaves both verses finished, and the next changes them both" (seed: u32) {
   set_time_limit(120s)

@@ -3,6 +3,7 @@ import ./boast { boasts }
 import ./ear
 import ./phrase { Phrase, words_of }
 import ./rhyme
+import ./samples { shapes }
 
 // A judge's words are picked from what's on the drums, so that most of them land. A whack that
 // names no tuner is for both.
@@ -563,4 +564,33 @@ test "a remembered word of the stock is sung as a tune only if it can't be kept 
 
   crowded = yard_after(1, taught + ["keep thunder", "keep spoon", ""])
   expect tunes_sung(crowded.contest, :ivy) == ["SPOON"]
+}
+
+test "the loser quotes the boast about the winner's tune" {
+  yard = yard_after(each(0..2), ["teach {each(shapes)}", "", "ivy", ""])
+  expect yard.contest.verse(:fitz).lines()[2].tune() is not none
+}
+
+test "the loser quotes a boast that has a taught word, even if it's sung plainly" {
+  var yard = yard_after(1, ["keep thunder"])
+  expect yard.hear("teach spoon")[0] == "The tuners try it over: SPOON."
+
+  for order in ["", "ivy", "keep spoon"] { _ = yard.hear(order) }
+  for _ in 0..each(1..6) { _ = yard.hear("") }
+  for order in ["ivy", ""] { _ = yard.hear(order) }
+  expect yard.contest.verse(:fitz).lines()[2].text().contains("with a spoon")
+}
+
+test "teaching a word again replaces its beat, except in the quotation" {
+  var yard = yard_after(each(0..3), ["teach MAN-go", "", "ivy"])
+  if each(false, true) { _ = yard.hear("") }
+  expect yard.hear("teach man-GO")[0] == "The tuners try it over: man-GO."
+
+  _ = yard.hear("")
+  expect tunes_sung(yard.contest, :ivy) == ["man-GO"]
+  expect not tunes_sung(yard.contest, :fitz).has("MAN-go")
+  expect yard.contest.verse(:fitz).lines()[2].tune()?.sounded_out() == "MAN-go"
+
+  for order in ["fitz", "keep mango", ""] { _ = yard.hear(order) }
+  expect tunes_sung(yard.contest, :fitz) == ["man-GO"]
 }
