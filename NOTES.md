@@ -51,7 +51,8 @@
 - `teach` treats a word just as `keep` does if it's already kept, or if they could keep it without
   ever being taught it. Otherwise they try it over and keep it, or refuse it and learn nothing.
 - With no other word kept, a taught word fits every label, unless its beat is on a third syllable.
-  That kind of word, and a second taught word, each fit on at least three drums in four.
+  That kind of word, and a second taught word, each fit on at least three drums in four. To make
+  room for that kind, a few orders have a spare wording, which comes in only if nothing else will do.
 - A taught word is sung as the name of a tune, with a capital and in single quotes, in a boast about
   playing it, and never as a name for the rival. Each tuner has at least four such boasts, with
   retorts, for each of the six shapes of word. They're boasts like any other.

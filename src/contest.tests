@@ -2,7 +2,7 @@ import ./boast { boasts }
 import ./model
 import ./phrase { Phrase }
 import ./rhyme
-import ./samples { boasts_about, texts }
+import ./samples { boasts_about, label_reading, shapes, taught, texts }
 
 test "a round leaves both verses finished, and the next changes them both" (seed: u32) {
   set_time_limit(120s)
@@ -482,5 +482,37 @@ test "no boast stands twice in a verse, if any verse that obeys the judge avoids
       4 => check_whack(edit contest, :words(any_run(contest, 2, edit rng)))
       else => check_round(edit contest)
     }
+  }
+}
+
+const other_shapes: List<Text> = [
+  "rum", "SO-ca", "ba-ZAAR", "HUR-ri-cane", "to-BA-go", "ma-ga-ZINE",
+]
+
+test "two taught words fit a label, before or after a round, for the winner and the loser" (
+  seed: u32,
+  which: [u8; 2],
+  is_sung: Bool,
+) {
+  set_time_limit(120s)
+  var contest = second_drum(seed)
+  if is_sung { _ = contest.play_round() }
+  tunes = [taught(shapes[Int(which[0]) % 6]), taught(other_shapes[Int(which[1]) % 6])]
+  for tune in tunes { expect contest.teach(tune).is_learned }
+
+  _ = contest.play_round()
+  for verse in contest.verses {
+    expect tunes.all(tune => verse.lines().any(line => line.tune() == tune))
+  }
+}
+
+test "a spare wording comes in only if the tunes leave no other way" {
+  var couplet = verse.from_label(label_reading("Open slowly.", "Keep dry."))
+  var rng = random.new(each(0..4))
+  for count, typed in ["tri-ni-DAD", "ma-ga-ZINE"] {
+    couplet = couplet.with_tune(taught(typed))
+    couplet.keep(taught(typed).word())
+    sketch = Sketch.of(couplet, Taste(:ivy, couplet, Heard(), edit rng)) else panic("no verse")
+    expect sketch.struck_choices().count(choice => choice.favor == :last_resort) == count
   }
 }

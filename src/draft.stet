@@ -168,7 +168,7 @@ fn keeping_in(verse: Verse, tastes: [Taste], part: Size, word: Text) -> Draft? {
   (try Draft.of(holder, tastes)).varied()
 }
 
-// How many boasts stand twice, and then whether a spare retort comes in.
+// How many boasts stand twice, and then whether a spare retort or wording comes in.
 fn Draft.faults(self) -> (Int, Bool) {
   struck = @sketches.flat_map(sketch => sketch.struck_choices())
   (@repeats().size, struck.any(choice => choice.favor == :last_resort))

@@ -12,6 +12,7 @@ fn add_phrases(edit phrases: Set<Phrase>, form: Form) {
 pub fn every_phrase() -> List<Phrase> {
   var phrases = Set<Phrase>()
   for warning in every_warning() { add_phrases(edit phrases, grammar.form_of(warning)) }
+  phrases.extend(every_warning().flat_map(warning => warning.spares).map(marked => Phrase(marked)))
   for sung in every_boast() {
     (quoting, retorting) = grammar.answer_forms(sung.at, sung.tune)
     add_phrases(edit phrases, quoting)
@@ -74,7 +75,7 @@ fn phrases_with_every_word() -> List<Phrase> {
   var marked = Set.of(boasts.map(boast => boast.retort))
   marked.extend(every_boast().map(sung => sung.marked()))
   for warning in every_warning() {
-    marked.extend(warning.subjects + warning.predicates + [warning.small_print])
+    marked.extend(warning.subjects + warning.predicates + warning.spares + [warning.small_print])
   }
 
   var phrases = Set.of(marked.map(text => Phrase(text)))

@@ -25,7 +25,7 @@ pub data Choice {
 }
 
 // What a line is for, which decides how it takes a boast.
-pub type Role = warning(WarningKind) | quotation | retort
+pub type Role = warning(Warning) | quotation | retort
 
 // The grammar of one line. A line begins with the first choice in each slot.
 pub data Form {
@@ -37,10 +37,15 @@ pub data Form {
 
 pub fn Form.choices_in(self, slot: Slot) -> [Choice] { @choices[Int(slot)] }
 
-// The same grammar, with the boasts about a tune after its other choices.
+// The same grammar, with the boasts about a tune, and any wordings that they need, after its other
+// choices.
 pub fn Form.with_tune(self, tune: Tune) -> Form {
   var choices = @choices
   for slot in [Slot.front, Slot.tail] { choices[Int(slot)] += boast_choices(@role, slot, tune) }
+  if tune.beat == 2 and @role is :warning(warning) {
+    for marked in warning.spares { choices[Int(Slot.body)].push_unique(last_resort(marked)) }
+  }
+
   Form { ..self, choices }
 }
 
@@ -96,7 +101,7 @@ pub fn form_of(warning: Warning) -> Form {
   claim result.warning == warning.words()
 
   kind = warning.kind
-  role = Role.warning(kind)
+  role = Role.warning(warning)
   heads = if kind == :order {
     optional(if warning.is_polite { "please" } else { "" }, lead_ins)
   } else {
@@ -159,7 +164,7 @@ pub fn answer_forms(winning_boast: Size, tune: Tune? = none) -> (Form, Form) {
     tune,
   }
 
-  spares = spare_retorts.map(marked => Choice { phrase: Phrase(marked), favor: :last_resort })
+  spares = spare_retorts.map(marked => last_resort(marked))
   retorts = [nothing, Choice { phrase: Phrase(winning.retort) }] + spares
   (
     Form {
@@ -194,6 +199,8 @@ fn optional(printed: Str, others: [Text]) -> List<Choice> {
 
 fn makeshift(marked: Str) -> Choice { Choice { phrase: Phrase(marked), favor: :makeshift } }
 
+fn last_resort(marked: Str) -> Choice { Choice { phrase: Phrase(marked), favor: :last_resort } }
+
 fn makeshifts(marked: [Text]) -> List<Choice> { marked.map(text => makeshift(text)) }
 
 // The choices for a slot that begins empty, and may take any boast that names no tune.
@@ -219,8 +226,8 @@ fn boast_choices(role: Role, slot: Slot, tune: Tune?) -> List<Choice> {
 // There are none for a slot that takes no boast of the tuner's choosing.
 fn links(role: Role, slot: Slot, boast: BoastKind) -> List<Text> {
   match (role, slot) {
-    (:warning(kind), :front) => links_before(kind, boast)
-    (:warning(kind), :tail) => links_after(kind, boast)
+    (:warning(warning), :front) => links_before(warning.kind, boast)
+    (:warning(warning), :tail) => links_after(warning.kind, boast)
     (:retort, :tail) => links_after_retort(boast)
     else => []
   }

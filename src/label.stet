@@ -13,6 +13,7 @@ pub data Warning {
   theme: Theme?,
   subjects: List<Text>,  // empty for an order
   predicates: List<Text>,
+  spares: List<Text> = [],  // predicates that make room for a tune whose beat comes third
   is_polite: Bool = false,
   small_print: Text = "",
 }
@@ -20,7 +21,7 @@ pub data Warning {
 pub data Label { warnings: [Warning; 2] }
 
 type Part = order | fluid | fluid_risk | fitting | fitting_risk
-data Entry { part: Part, theme: Theme?, phrases: List<Text> }
+data Entry { part: Part, theme: Theme?, phrases: List<Text>, spares: List<Text> }
 
 const warnings_file: [u8] = embed "stock/warnings.txt"
 const entries: List<Entry> = stock.rows(warnings_file).map(row => read_entry(row))
@@ -30,7 +31,8 @@ fn read_entry(row: [Text]) -> Entry {
   Entry {
     part: Part.from_name(tags[0]) else panic("no such part of a warning"),
     theme: tags.get(1).map(name => boast.read_theme(name)),
-    phrases: row[1..].list(),
+    phrases: row[1..].filter(cell => not cell.starts_with("+")),
+    spares: row[1..].filter_map(cell => cell.strip_prefix("+").map(marked => "{marked}")),
   }
 }
 
@@ -39,8 +41,13 @@ fn entries_of(part: Part) -> List<Entry> { entries.filter(entry => entry.part ==
 // Every warning of a kind, without small print.
 pub fn warnings_of(kind: WarningKind) -> List<Warning> {
   match kind {
-    :order => entries_of(:order)
-      .map(order => Warning { kind, theme: order.theme, subjects: [], predicates: order.phrases })
+    :order => entries_of(:order).map(order => Warning {
+      kind,
+      theme: order.theme,
+      subjects: [],
+      predicates: order.phrases,
+      spares: order.spares,
+    })
     :fluid => hazards(kind, entries_of(:fluid), entries_of(:fluid_risk))
     :fitting => hazards(kind, entries_of(:fitting), entries_of(:fitting_risk))
   }

@@ -1,6 +1,6 @@
 import random
 import ./grammar { Form }
-import ./label { Label }
+import ./label { Label, WarningKind }
 import ./samples { boasts_about, every_warning, shapes, taught }
 import ./taste { Heard }
 import ./phrase
@@ -22,18 +22,22 @@ test "any two warnings make a couplet" {
   }
 }
 
-// By the test above, any other warning has a line to go with that one.
-test "every warning has a line for a tune that rhymes with \"king\", unless its beat comes third" {
+// In the same way, if every warning can name each shape of tune in lines that end on two different
+// rhymes for "king", then any two taught words fit any label.
+test "any two warnings make a couplet for any two tunes" {
   set_time_limit(120s)
   var rng = random.new(1)
-  tunes = shapes.map(typed => taught(typed)).filter(tune => tune.beat < 2)
-  for warning in every_warning() {
+  tunes = shapes.map(typed => taught(typed))
+  kind = each(WarningKind.all)
+  for warning in every_warning().filter(it => it.kind == kind) {
     var couplet = verse.from_label(Label { warnings: [warning, warning] })
     for tune in tunes { couplet = couplet.with_tune(tune) }
-    fitting = candidates(couplet, 0, Taste(:fitz, couplet, Heard(), edit rng))
+    found = candidates(couplet, 0, Taste(:fitz, couplet, Heard(), edit rng))
       .filter(candidate => candidate.ending.sound == rhyme.ending_of("king")?.sound)
-      .filter_map(candidate => candidate.line.tune())
-    expect (warning.text(), tunes.filter(tune => not fitting.has(tune))) == (warning.text(), [])
+    for tune in tunes {
+      endings = Set.of(found.filter(it => it.line.tune() == tune).map(it => it.ending))
+      expect (warning.text(), tune, endings.size >= 2) == (warning.text(), tune, true)
+    }
   }
 }
 

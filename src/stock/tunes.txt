@@ -65,7 +65,7 @@ ivy  dare | hear ~ *sing                  | it *has a sore *throat
 ivy  dare | play ~ *right                 | I *did, and you *wept
 ivy  brag | my ~ *chimes                  | it's *al-ways too *slow
 
-fitz brag | I make ~ *ring                | you *make our ears *ring
+fitz brag | I let ~ *ring                 | you *let it go *flat
 fitz brag | I make ~ *dance               | it *tripped on your *bass
 fitz jab  | you make ~ *squeak            | then *lend me some *oil
 ivy  brag | I make ~ *sing                | it *sang a com-*plaint
