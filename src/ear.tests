@@ -73,7 +73,7 @@ const pronunciations = Set.of(phrases_with_every_word().flat_map(p => stresses_b
 // `every_phrase` takes too long for a constant, and most of its grammars share their words.
 fn phrases_with_every_word() -> List<Phrase> {
   var marked = Set.of(boasts.map(boast => boast.retort))
-  marked.extend(every_boast().map(sung => sung.marked()))
+  marked.extend(boasts.map(boast => boast.marked.replace("~", "")))
   for warning in every_warning() {
     marked.extend(warning.subjects + warning.predicates + warning.spares + [warning.small_print])
   }
@@ -89,15 +89,26 @@ fn phrases_with_every_word() -> List<Phrase> {
   phrases.keys() + [Phrase("please")]
 }
 
+// A word that's sung as a tune, by its position in the line, and the stresses that it was taught.
+pub data Named { at: Int, stresses: List<Bool> }
+
 // Whether the words can be said in the meter, judged without meter.stet or a line's own marks.
-pub fn can_be_sung(words: [Text]) -> Bool {
-  syllables = words.sum(word => syllables_in(word))
+pub fn can_be_sung(words: [Text], tune: Named? = none) -> Bool {
+  var counts = words.map(word => syllables_in(word))
+  if tune is some(named) { counts[named.at] = named.stresses.size }
+  syllables = counts.sum()
   ["/../../../", "./../../../", "../../../../"].any(beats => {
     var rest = "{beats}.".bytes.map(mark => mark == '/')
     if not (beats.size <= syllables <= beats.size + 1) { return false }
-    for word in words {
-      later = rest.split_off(syllables_in(word))
-      if not pronunciations.has((word, rest)) { return false }
+    for at, word in words {
+      later = rest.split_off(counts[at])
+      is_right = if tune?.at == at {
+        tune?.stresses == rest
+      } else {
+        pronunciations.has((word, rest))
+      }
+
+      if not is_right { return false }
       rest = later
     }
 
@@ -113,4 +124,10 @@ test is_singable {
   "the crowd will go wild; the contents won't settle"    => false
   "the crowd will go wild and contents will not settle"  => false
   "Keep upright"                                         => false
+}
+
+test "a tune can be sung only with the stresses that fit its place" {
+  words = phrase.words_of("Keep upright, my friend, for on 'Mango' I'm king")
+  stresses: List<Bool> = each([true, false], [false, true], [true], [true, false, false])
+  expect can_be_sung(words, Named { at: 6, stresses }) == (stresses == [true, false])
 }

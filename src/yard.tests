@@ -1,6 +1,6 @@
 // Plays whole evenings, and holds the tuners to the rules by nothing but what's printed.
 import ./boast { boasts }
-import ./ear
+import ./ear { Named }
 import ./phrase { Phrase, words_of }
 import ./rhyme
 import ./samples { shapes }
@@ -9,7 +9,16 @@ import ./samples { shapes }
 // names no tuner is for both.
 type Step = round | keep(u8) | whack(Tuner?, u8) | whack_line(Tuner?, u8) | winner(Tuner)
 
-// The crowd has heard all of the stock's boasts before.
+// `recall` asks them to keep a word that they may have been taught.
+type TeachingStep = teach(u8) | recall(u8) | round | winner(Tuner) | other(Step)
+
+// There are few words, so that they're often taught again with another beat.
+const lessons: List<Text> = [
+  "fire", "FI-re", "MAN-go", "man-GO", "CAR-ni-val", "car-NI-val", "car-ni-VAL", "pan-YARD",
+  "spoon",
+]
+
+// The crowd has heard all of the stock's boasts before. A ~ in one stands for any word.
 data Saying { boast: List<Text>, retort: List<Text> }
 
 const sayings: List<Saying> = boasts.map(boast => Saying {
@@ -18,16 +27,30 @@ const sayings: List<Saying> = boasts.map(boast => Saying {
 })
 
 // A finished line's boast, and where it stands, along with any word that links it to the rest.
-data Boasting { saying: Saying, from: Int, to: Int }
+data Boasting { saying: Saying, words: List<Text>, tune_at: Int?, from: Int, to: Int }
+
+fn Saying.fits(self, words: [Text]) -> Bool {
+  words.size == @boast.size
+    and every at in 0..words.size { @boast[at] == words[at] or @boast[at] == "~" }
+}
 
 fn boasting_in(line: [Text]) -> Boasting {
-  [saying] = sayings.filter(it => line.starts_with(it.boast) or line.ends_with(it.boast))
-    else panic("a finished line has just one boast")
-  is_front = line.starts_with(saying.boast)
+  [saying] = sayings.filter(it => {
+    it.fits(line.first_items(it.boast.size)) or it.fits(line.last_items(it.boast.size))
+  }) else panic("a finished line has just one boast")
+
+  is_front = saying.fits(line.first_items(saying.boast.size))
+  start = if is_front { 0 } else { line.size - saying.boast.size }
   beside = line[if is_front { saying.boast.size } else { line.size - saying.boast.size - 1 }]
   size = saying.boast.size + (if beside is "and" | "but" | "for" | "so" | "while" { 1 } else { 0 })
   from = if is_front { 0 } else { line.size - size }
-  Boasting { saying, from, to: from + size }
+  Boasting {
+    saying,
+    words: line[start..start + saying.boast.size].list(),
+    tune_at: saying.boast.find("~").map(at => start + at),
+    from,
+    to: from + size,
+  }
 }
 
 fn without_boast(line: [Text]) -> List<Text> {
@@ -55,7 +78,9 @@ type Spectator {
   is_sung: Bool = false,  // whether this drum has had a round
   score: [Int; 2] = [0, 0],
   loser: Int? = none,
-  winning_boasts: List<Saying> = [],
+  winning_boasts: List<List<Text>> = [],           // the words of those that the loser may quote
+  stresses: Map<Text, List<Bool>> = Map(),         // of each taught word, as it was last tried over
+  quoted_stresses: Map<Text, List<Bool>> = Map(),  // the same, as they were at the last verdict
 }
 
 fn Spectator.words(self, side: Int) -> List<Text> { @lines[side].flatten() }
@@ -70,6 +95,9 @@ fn Spectator.watch(edit self, passages: [Text]) {
       @is_sung = false
     } else if words_of(rows[0]) is [name, "takes", "the", "drum", ..] {
       @check_verdict(side_of(name), passage)
+    } else if passage.strip_prefix("The tuners try it over: ") is some(tried) {
+      syllables = tried.trim_suffix(".").split('-').list()
+      @stresses[syllables.join("").lower_ascii()] = syllables.map(it => it == it.upper_ascii())
     } else if passage.starts_with("You chalk") {
       @kept.push(words_of(passage)[2])
     } else if passage.starts_with("The label said") {
@@ -87,7 +115,24 @@ fn Spectator.check_verdict(edit self, winner: Int, passage: Str) {
   @score[winner] += 1
   expect @is_sung and passage.ends_with("Fitz {@score[0]}, Ivy {@score[1]}.")
   @loser = 1 - winner
-  @winning_boasts = @lines[winner][..2].map(line => boasting_in(line).saying)
+  sung = @lines[winner][..2].map(line => boasting_in(line).words)
+  taught = sung.filter(words => words.any(word => @stresses.has(word)))
+  @winning_boasts = if taught.is_empty() { sung } else { taught }
+  @quoted_stresses = @stresses
+}
+
+// A tune has a capital and single quotes, and is kept unless it's quoted. No other word has them.
+fn Spectator.tune_in(self, row: Str, is_quotation: Bool) -> Named? {
+  words = words_of(row)
+  marked = row.words().map(word => word.trim_prefix("\"")).filter(word => word.starts_with("'"))
+  at = boasting_in(words).tune_at else {
+    expect marked == []
+    return none
+  }
+
+  expect marked == ["'{phrase.capitalized(words[at])}'"] and (is_quotation or @kept.has(words[at]))
+  taught = if is_quotation { @quoted_stresses } else { @stresses }
+  Named { at, stresses: taught.get(words[at]) else panic("the word was never taught") }
 }
 
 fn ends_rhyme(pair: [List<Text>]) -> Bool {
@@ -135,7 +180,10 @@ fn Spectator.check_verses(self, passage: Str) {
     sung = block.lines()[1..].map(row => words_of(row))
     expect sung == @lines[side].filter(line => not line.is_empty())
     expect @kept.all(word => @words(side).has(word))
-    expect sung.filter(line => not ear.can_be_sung(line)) == []
+    for index, row in block.lines()[1..] {
+      expect (row, ear.can_be_sung(sung[index], @tune_in(row, index == 2))) == (row, true)
+    }
+
     expect sung.chunks(2).all(pair => ends_rhyme(pair))
     boasted = sung.map(line => boasting_in(line).saying)
     expect boasted.chunks(2).all(pair => pair[0] != pair[1])
@@ -143,7 +191,7 @@ fn Spectator.check_verses(self, passage: Str) {
     expect sung.size == if side == @loser { 4 } else { 2 }
     if side == @loser {
       quote = block.lines()[3].split('"').get(1) else panic("there's no quotation")
-      expect words_of(quote) == boasted[2].boast and @winning_boasts.has(boasted[2])
+      expect words_of(quote) == boasting_in(sung[2]).words and @winning_boasts.has(words_of(quote))
       if not @is_sung { expect sung[3].starts_with(boasted[2].retort) }
     }
 
@@ -272,7 +320,11 @@ fn Spectator.judge(edit self, edit yard: Yard, step: Step) {
     :winner(tuner) => @watch(yard.hear(tuner.name))
   }
 
-  // This would show a change that no blow announced, even after a refusal.
+  @look(edit yard)
+}
+
+// This would show a change that no blow announced, even after a refusal.
+fn Spectator.look(edit self, edit yard: Yard) {
   standing = yard.hear("show")
   expect standing[0].contains(" sings:") == @is_sung and excuses_in(standing) == []
   @watch(standing)
@@ -292,6 +344,62 @@ test "whatever the judge asks for, the printed evening keeps the rules" (
 ) {
   set_time_limit(120s)
   play(seed, [Step.round] + steps)
+}
+
+// A refusal is one passage and the prompt. With nothing kept, a taught word is never refused.
+fn Spectator.chalk(edit self, edit yard: Yard, order: Str, word: Str) {
+  passages = yard.hear(order)
+  if not passages.has(show.keeping(word)) { expect passages.size == 2 }
+  if @kept.is_empty() and (order.starts_with("teach") or @stresses.has(word)) {
+    expect passages.has(show.keeping(word))
+  }
+
+  @watch(passages)
+  @look(edit yard)
+}
+
+fn play_teaching(seed: Int, steps: [TeachingStep]) {
+  var yard = Yard(seed), spectator = Spectator {}
+  spectator.watch(yard.open())
+  for step in steps {
+    match step {
+      :teach(which) | :recall(which) => {
+        typed = any_of(lessons, which)
+        word = typed.replace("-", "").lower_ascii()
+        spectator.chalk(
+          edit yard,
+          if step is :teach(_) { "teach {typed}" } else { "keep {word}" },
+          word,
+        )
+      }
+      :round => spectator.judge(edit yard, :round)
+      :winner(tuner) => spectator.judge(edit yard, :winner(tuner))
+      :other(other) => spectator.judge(edit yard, other)
+    }
+  }
+}
+
+test "whatever the judge teaches, the printed evening keeps the rules" (
+  seed: u32,
+  first: u8,
+  steps: [TeachingStep; 10],
+) {
+  set_time_limit(120s)
+  play_teaching(seed, [TeachingStep.teach(first), TeachingStep.round] + steps)
+}
+
+test "a word that's taught anew on drum after drum is sung, whacked and quoted by the rules" {
+  set_time_limit(120s)
+  seed = each(0..2)
+  var steps = List<TeachingStep>()
+  for drum in 0..lessons.size {
+    if (drum + seed) % 2 == 0 { steps.push(:round) }
+    steps += [:teach(u8(drum)), :round, :recall(u8(drum + 7))]
+    for line in 0..4 { steps.push(:other(:whack_line(none, u8(line)))) }
+    steps.push(:winner(Tuner.all[drum / 2 % 2]))
+  }
+
+  play_teaching(seed, steps)
 }
 
 test "a judge who keeps word after word can't break a verse" {

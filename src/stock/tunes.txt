@@ -23,6 +23,7 @@ ivy  jab  | ~ stumps your *band           | we *play it a-*sleep
 ivy  jab  | ~ jams your *ham-mer          | and *yours nev-er *moved
 
 fitz brag | on ~ my drums *ring           | they *ring for re-*pairs
+fitz brag | on ~ I bring *thun-der        | and *wash out the *tune
 fitz jab  | on ~ you go *flat             | I *went there for *you
 fitz dare | hear ~ from my *band          | I'd *much rath-er *not
 ivy  brag | on ~ my notes *sing           | they *don't know the *words
