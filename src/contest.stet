@@ -48,7 +48,9 @@ pub type Contest {
   last_win: ProofOnly<Win?> = proof_only(none),
 }
   // Whenever the judge has verses to look at, they're finished, and have the kept words.
-  claim if @rounds > 0 { are_ready(@verses, @kept) }
+  claim if @rounds > 0 {
+    every verse in @verses { rules.is_ready(verse, @kept) }
+  }
 
   // Each verse begins with a couplet that's held to the warnings on this drum.
   claim every verse in @verses { rules.is_made_from(verse.couplets[0], @label) }
@@ -74,6 +76,14 @@ pub type Contest {
   // Kept words add up, and can't be taken back until the verdict.
   claim every method except [name_winner] {
     every word in old @kept { @kept.has(word) }
+  }
+
+  // A word that has been taught is remembered by its spelling, and never forgotten.
+  claim every word, tune in @taught { tune.word() == word }
+  claim every method {
+    every word: Text {
+      if (old @taught).has(word) { @taught.has(word) }
+    }
   }
 
 fn are_ready(verses: [Verse; 2], kept: [Text]) -> Bool {
@@ -235,6 +245,14 @@ pub data Lesson { is_learned: Bool, strokes: List<Stroke> }
 
 // Has both tuners keep a word, as the name of this tune if they can't keep it as it is.
 pub fn Contest.teach(edit self, tune: Tune) -> Lesson {
+  claim @kept == if succeeds { old @kept + [tune.word()] } else { old @kept }
+  claim if fails { identical(self, old self) }
+
+  // A word that's learned is remembered with its new beat, and otherwise nothing is learned.
+  claim if succeeds {
+    if result.is_learned { @taught.get(tune.word()) == tune } else { @taught == old @taught }
+  }
+
   strokes = @keep_as_is(tune.word()) catch refusal {
     if refusal is :already_kept(_) { fail refusal }
     return Lesson { is_learned: true, strokes: @keep_as_tune(tune) }
@@ -244,6 +262,8 @@ pub fn Contest.teach(edit self, tune: Tune) -> Lesson {
 }
 
 fn Contest.keep_as_tune(edit self, tune: Tune) -> List<Stroke> {
+  claim @kept == if succeeds { old @kept + [tune.word()] } else { old @kept }
+
   var trial = copy self
   trial.learn(tune)
   strokes = trial.keep_as_is(tune.word())
@@ -391,6 +411,11 @@ pub fn Contest.name_winner(edit self, winner: Tuner) {
     @last_win is some(win)
       and win.winner == winner
       and rules.sings_boast((old self).verse(winner).couplets[0], win.boast, win.tune)
+  }
+
+  // If that verse's first couplet names a tune, so does the boast.
+  claim if succeeds and (old self).verse(winner).couplets[0].lines.any(it => rules.names_tune(it)) {
+    @last_win is some(win) and win.tune is not none
   }
 
   // The drum goes to the winner alone, and the next begins afresh.

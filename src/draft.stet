@@ -2,6 +2,7 @@
 // brought to agree, so that no boast stands in both.
 import ./grammar { Choice, Slot }
 import ./plan
+import ./rules
 import ./taste { Taste }
 import ./verse { Blow, Couplet, LineIndex, Spot, Verse }
 
@@ -66,7 +67,7 @@ pub data Draft { sketches: List<Sketch> }
 
 // Finishes any couplet that isn't finished, each to its own taste.
 fn Draft.of(verse: Verse, tastes: [Taste]) -> Draft? {
-  claim if verse.is_finished() { result is not none }
+  claim if rules.is_finished(verse) { result is not none }
 
   var sketches = List<Sketch>()
   for part, couplet in verse.couplets { sketches.push(try Sketch.of(couplet, tastes[part])) }
@@ -143,7 +144,7 @@ pub fn whacking(verse: Verse, tastes: [Taste], part: Size, spot: Spot, words: [T
 // couplet can take it with fewer faults.
 pub fn keeping(verse: Verse, tastes: [Taste], word: Text) -> (Size, Draft)? {
   claim if result is some((part, _)) { part < verse.couplets.size }
-  claim if verse.is_finished() and verse.has_word(word) { result is not none }
+  claim if rules.is_finished(verse) and verse.has_word(word) { result is not none }
 
   first = verse.couplets.find_where(couplet => couplet.has_word(word)) else 0
   preferred = keeping_in(verse, tastes, first, word)
@@ -161,7 +162,7 @@ pub fn keeping(verse: Verse, tastes: [Taste], word: Text) -> (Size, Draft)? {
 fn keeping_in(verse: Verse, tastes: [Taste], part: Size, word: Text) -> Draft? {
   require part < verse.couplets.size
 
-  claim if verse.is_finished() and verse.couplets[part].has_word(word) { result is not none }
+  claim if rules.is_finished(verse) and verse.couplets[part].has_word(word) { result is not none }
 
   var holder = copy verse
   holder.couplets[part].keep(word)

@@ -40,6 +40,12 @@ pub fn Form.choices_in(self, slot: Slot) -> [Choice] { @choices[Int(slot)] }
 // The same grammar, with the boasts about a tune, and any wordings that they need, after its other
 // choices.
 pub fn Form.with_tune(self, tune: Tune) -> Form {
+  claim every slot in 0..5 { @choices[slot].is_prefix_of(result.choices[slot]) }
+  claim result.warning == @warning
+  claim if @role is :quotation { identical(result, self) }
+
+  if @role is :quotation { return copy self }
+
   var choices = @choices
   for slot in [Slot.front, Slot.tail] { choices[Int(slot)] += boast_choices(@role, slot, tune) }
   if tune.beat == 2 and @role is :warning(warning) {

@@ -84,14 +84,25 @@ pub spec fn has_same_forms(now: Couplet, was: Couplet) -> Bool {
     and identical(now.lines[1].form, was.lines[1].form)
 }
 
+// The line has the same phrases and the same warning, and a quotation has the same choices.
+pub spec fn stands_as(now: Line, was: Line) -> Bool {
+  (every slot in 0..5 { identical(standing(now, slot), standing(was, slot)) })
+    and now.form.warning == was.form.warning
+    and if was.form.role is :quotation { identical(now.form, was.form) }
+}
+
 // One of the verse's couplets is keeping the word, so no blow can take it out of that couplet.
 pub spec fn is_keeping(verse: Verse, word: Text) -> Bool {
   any couplet in verse.couplets { couplet.kept.has(word) }
 }
 
+pub spec fn is_finished(verse: Verse) -> Bool {
+  every couplet in verse.couplets { is_fit_to_judge(couplet) }
+}
+
 // Every couplet is finished, and each of the judge's words is in one of them.
 pub spec fn is_ready(verse: Verse, kept: [Text]) -> Bool {
-  (every couplet in verse.couplets { is_fit_to_judge(couplet) }) and every word in kept {
+  is_finished(verse) and every word in kept {
     any couplet in verse.couplets { holds_word(couplet, word) }
   }
 }
@@ -142,12 +153,18 @@ pub spec fn sings_boast(couplet: Couplet, boast: Size, tune: Tune?) -> Bool {
   }
 }
 
+// The line's boast names a tune. A line with two boasts doesn't scan, so the first one counts.
+pub spec fn names_tune(line: Line) -> Bool {
+  standing(line, if standing(line, 0).boast is none { 4 } else { 0 }).tune is not none
+}
+
 pub spec fn is_quote(choice: Choice, boast: Size, tune: Tune?) -> Bool {
   boast < boasts.size and choice.phrase.words == Phrase(boasts[boast].about(tune)).words
 }
 
 // A finished line has to have a boast, and the only one in this grammar is the quotation.
 pub spec fn must_quote(form: Form, boast: Size, tune: Tune?) -> Bool {
-  (every choice in form.choices[0] { choice.boast is none })
+  form.role is :quotation
+    and (every choice in form.choices[0] { choice.boast is none })
     and every choice in form.choices[4] { choice.boast is none or is_quote(choice, boast, tune) }
 }

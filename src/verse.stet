@@ -59,6 +59,8 @@ pub fn Line.boast_words(self) -> List<Text> {
 }
 
 fn Line.with_tune(self, tune: Tune) -> Line {
+  claim rules.stands_as(result, self)
+
   Line { form: Frozen.of(@form.with_tune(tune)), picks: @picks }
 }
 
@@ -133,6 +135,12 @@ pub fn answer_to(winning_boast: Size, tune: Tune? = none) -> Couplet {
 
 // The couplet as it stands, for a tuner who may now boast about this tune.
 pub fn Couplet.with_tune(self, tune: Tune) -> Couplet {
+  claim result.kept == @kept and every at in 0..2 { rules.stands_as(result.lines[at], @lines[at]) }
+  claim rules.is_fit_to_judge(result) == rules.is_fit_to_judge(self)
+  claim every word: Text {
+    rules.holds_word(result, word) == rules.holds_word(self, word)
+  }
+
   Couplet { lines: [@lines[0].with_tune(tune), @lines[1].with_tune(tune)], kept: @kept }
 }
 
@@ -224,6 +232,16 @@ pub fn Verse.lines(self) -> List<Line> {
 }
 
 pub fn Verse.with_tune(self, tune: Tune) -> Verse {
+  claim result.couplets.size == @couplets.size and every part, was in @couplets {
+    result.couplets[part].kept == was.kept and every at in 0..2 {
+      rules.stands_as(result.couplets[part].lines[at], was.lines[at])
+    }
+  }
+
+  claim every kept: List<Text> {
+    if rules.is_ready(self, kept) { rules.is_ready(result, kept) }
+  }
+
   Verse { couplets: @couplets.map(couplet => couplet.with_tune(tune)) }
 }
 
