@@ -366,9 +366,29 @@ fn any_run(contest: Contest, most: Int, edit rng: random.Rng) -> List<Text> {
   words[rng.below(words.size)..].first_items(1 + rng.below(most)).list()
 }
 
+// The same, where Fitz has to quote a boast about a tune, and both are keeping its word again.
+fn taught_second_drum(seed: Int, shape: u8) -> Contest {
+  var contest = Contest(seed)
+  tune = taught(shapes[Int(shape) % shapes.size])
+  _ = contest.teach(tune)
+  _ = contest.play_round()
+  contest.name_winner(:ivy)
+  _ = contest.keep(tune.word())
+  contest
+}
+
 test "whacked words leave their line, unless no verse is without them" (seed: u32) {
   set_time_limit(120s)
-  var contest = second_drum(seed), rng = random.new(seed)
+  check_shedding(second_drum(seed), seed)
+}
+
+test "whacked words leave their line in the same way beside a taught word" (seed: u32, shape: u8) {
+  set_time_limit(120s)
+  check_shedding(taught_second_drum(seed, shape), seed)
+}
+
+fn check_shedding(start: Contest, seed: Int) {
+  var contest = copy start, rng = random.new(seed)
   _ = contest.play_round()
   for turn in 0..12 {
     if turn % 4 == 3 {
@@ -471,7 +491,16 @@ fn crowding_word(contest: Contest, edit rng: random.Rng) -> Text {
 
 test "no boast stands twice in a verse, if any verse that obeys the judge avoids it" (seed: u32) {
   set_time_limit(120s)
-  var contest = second_drum(seed), rng = random.new(seed)
+  check_repeats(second_drum(seed), seed)
+}
+
+test "nor does a boast about a tune stand twice, if it can be avoided" (seed: u32, shape: u8) {
+  set_time_limit(120s)
+  check_repeats(taught_second_drum(seed, shape), seed)
+}
+
+fn check_repeats(start: Contest, seed: Int) {
+  var contest = copy start, rng = random.new(seed)
   if rng.chance(0.5) { check_keep(edit contest, crowding_word(contest, edit rng)) }
   check_round(edit contest)
   for _ in 0..8 {
@@ -514,5 +543,19 @@ test "a spare wording comes in only if the tunes leave no other way" {
     couplet.keep(taught(typed).word())
     sketch = Sketch.of(couplet, Taste(:ivy, couplet, Heard(), edit rng)) else panic("no verse")
     expect sketch.struck_choices().count(choice => choice.favor == :last_resort) == count
+  }
+}
+
+test "each tuner boasts of a tune in their own voice, and finds a new boast when it's whacked" {
+  var contest = Contest(each(0..2))
+  tune = taught(each(shapes))
+  _ = contest.teach(tune)
+  _ = contest.play_round()
+  for tuner in Tuner.all {
+    before = copy contest.verse(tuner).lines().filter(line => line.tune() == tune)
+    _ = contest.whack([tuner], :words([tune.word()]))
+    after = contest.verse(tuner).lines().filter(line => line.tune() == tune)
+    expect not after.is_empty() and after.all(line => line.boast() != before[0].boast())
+    expect before.all(line => boasts[line.boast() else panic("no boast")].voice == tuner)
   }
 }

@@ -20,3 +20,19 @@ grep -q '^The hammers go quiet. Fitz 100, Ivy 100.' out
 { printf '\nwhack '; yes my | head -n 350000 | tr '\n' ' '; printf '\nkeep \377\n'; } | "$PROGRAM" > out
 grep -q '^No such spot' out
 grep -q '^Neither has a dent' out
+
+# A long night of lessons, in which every word is learned, and then remembered on the next drum.
+for first in b d f g j k l m p z; do
+  for word in "${first}oz" "${first}o-ZA" "ZA-${first}o" "ZA-${first}o-ko" "${first}o-ZA-ki" "${first}o-ki-ZA"; do
+    printf 'teach %s\n\nwhack 1\nivy\n\nkeep %s\nwhack 4\n\nfitz\n' "$word" "$(echo "$word" | tr -d -)"
+  done
+done | "$PROGRAM" --seed 3 > out
+test "$(grep -c '^The tuners try it over' out)" -eq 60
+test "$(grep -c '^You chalk' out)" -eq 120
+grep -q '^The hammers go quiet. Fitz 60, Ivy 60.' out
+
+# The longest word that can be taught, and one of a megabyte.
+{ printf 'teach strengths-STRENGTHS-strengths\n\nteach '; yes LA- | head -n 350000 | tr -d '\n'; echo la; } |
+  "$PROGRAM" > out
+grep -q "'Strengthsstrengthsstrengths' " out
+grep -q '^Mark up to three syllables' out
