@@ -23,6 +23,7 @@ blow at a time, and you judge.
 |-|-|
 | Enter, or `go` | call a round. The first makes a verse, and later ones try to top it |
 | `keep thunder` | have both keep a word |
+| `teach ca-LYP-so` | have both keep a new word, which they sing as the name of a tune |
 | `whack ivy my tenor` | demand another whack at those words |
 | `whack fitz 2` | do the same for the boast in line 2. With no name, both take a whack |
 | `fitz` or `ivy` | name the winner. The loser answers back on the next drum |
@@ -35,11 +36,19 @@ above:
 
     printf '\nkeep thunder\nwhack ivy 1\nivy\n\nquit\n' | tmp/main --seed 1
 
+To teach a word, type one to three syllables of one to nine letters from a to z, joined by hyphens.
+Put just the one that takes the beat wholly in capitals, unless it's alone, as in `teach love`. To
+catch a forgotten hyphen, a syllable may have only one run of vowels (a, e, i, o, u, y), once a
+final "e", "es", "ed" or "ue" is dropped. Beyond that you're trusted: the tuners sing the syllables
+and the beat that you give them, right or wrong. They remember the word all evening, so on a later
+drum `keep calypso` is enough.
+
 ## How it works
 The labels, boasts, rhymes and banter are plain text in src/stock/. grammar.stet arranges them into
 five slots for each line, and a blow (verse.stet) changes one slot. search.stet finds the finished
 couplet that best suits a tuner's taste, and plan.stet orders the blows that lead to it.
 draft.stet plans both of a loser's couplets together, so that they don't share a boast.
+A taught word (tune.stet) adds the boasts in stock/tunes.txt to the grammar, for one drum.
 contest.stet holds the judge's rules, and yard.stet and show.stet tell the story.
 
 ## What's proved, and what isn't
@@ -57,23 +66,27 @@ The claims take the rules' meaning from src/rules.stet, which is kept apart from
   held to the warnings on this drum.
 - A couplet counts as finished exactly when it passes those three checks, has a boast in each line
   and has its kept words.
-- Kept words add up until the verdict. In both verses, each is held by a couplet from which no blow
-  can remove it. A new word that both tuners already sing is never refused.
+- Kept words, taught or not, add up until the verdict. In both verses, each is held by a couplet
+  from which no blow can remove it. `keep` never refuses a new word that both tuners already sing.
+- A `teach` that isn't refused keeps its word. If the tuners learn it, they remember the beat that
+  it was given, and otherwise they learn nothing. No taught word is ever forgotten.
 - A whack goes to the first line that has the words or the number, and to a slot that holds one of
   those words, or the line's boast. It leaves alone a tuner who wasn't asked, or lacks the spot.
 - The check behind "can't spare" says yes exactly when the words pointed at still stand, together
   and in order, in the line that was whacked. Printing its answer is only tested.
 - A whack is refused as too early, or as pointing at nothing, exactly when that's so.
-- A refused `keep`, `whack` or verdict changes nothing in the contest, not even its random choices.
+- A refused `keep`, `teach`, `whack` or verdict changes nothing in the contest, not even its random
+  choices.
 - A winner can be named exactly when a round has been played on the drum, and gains one point.
 - On the next drum only the loser has a second couplet, which can't be finished without quoting one
-  of the boasts in the winning verse's first couplet.
+  of the boasts in the winning verse's first couplet. If either of them names a tune, so does the
+  one that's quoted.
 
 **Checked as it runs.** A search finds the verses, and isn't proved. Its answers are checked, and
 the program would stop sooner than offer one that failed. It's proved that there's no way round
 either check:
 - Once a drum has had a round, both verses are finished and have every kept word, after each round,
-  `keep` and `whack`.
+  `keep`, `teach` and `whack`.
 - After a whack, the phrase at the spot has changed for every tuner who was asked and had it, though
   the new one may still hold the judge's words. So if one of them can't change it, the whole whack
   is refused.
@@ -90,15 +103,20 @@ either check:
   are, using the proved checks of meter, rhyme and label.
 - That no boast stands twice in a verse, unless kept words or a whack leave no other. The same model
   says how few repeats there could be.
+- That a tune is sung with the syllables and the beat that were last taught, or in a quotation with
+  those that the winner sang, and outside a quotation only while it's kept.
+- That a word is learned only if it couldn't be kept anyway, and that `keep` falls back on one that
+  was taught. That any two taught words fit any label, if nothing else is kept.
+- That the loser quotes a boast that has a taught word, even where it isn't sung as a tune.
 - That a later round drops a boast from each verse that has one to spare.
 - That an answer uses the retort that was written for the boast, and the rest of the tuners' taste:
   sparing other phrases, and seldom borrowing a boast or reusing one from an earlier verse.
 - That the stock and the judge's typing are read correctly. The proofs take a phrase's words and
   stresses, a warning's words, a word's rhyme and which boast a phrase holds as they were read.
 - That what's printed matches the blows and the verses. A test follows whole evenings from the text
-  alone, and checks the rhyme, meter, label, kept words, whacks, answers and score.
+  alone, and checks the rhyme, meter, label, kept words, tunes, whacks, answers and score.
 - That Fitz's own boasts never say "my tenor" or "your bass", nor Ivy's "my bass" or "your tenor".
 - That the stock's syllables agree with their spelling, and its stresses with each other.
 
-Whether the stock's rhymes and stresses sound right, and whether its jokes keep to workmanship and
-vanity, was only checked by reading.
+Whether the stock's rhymes and stresses sound right, whether its jokes keep to workmanship and
+vanity, and whether any word makes sense as a tune's name, was only checked by reading.
