@@ -112,7 +112,8 @@ either check:
 - That an answer uses the retort that was written for the boast, and the rest of the tuners' taste:
   sparing other phrases, and seldom borrowing a boast or reusing one from an earlier verse.
 - That the stock and the judge's typing are read correctly. The proofs take a phrase's words and
-  stresses, a warning's words, a word's rhyme and which boast a phrase holds as they were read.
+  stresses, a warning's words, a word's rhyme and which boast and tune a phrase holds as they were
+  read.
 - That what's printed matches the blows and the verses. A test follows whole evenings from the text
   alone, and checks the rhyme, meter, label, kept words, tunes, whacks, answers and score.
 - That Fitz's own boasts never say "my tenor" or "your bass", nor Ivy's "my bass" or "your tenor".
