@@ -1,11 +1,12 @@
 # Notes
 
 ## Open questions
-- **Must a taught word be sung as a tune by a tuner who can sing it plainly?** A word such as
-  "panyard" has to be taught, as only the loser can fit it in. We let the loser keep it by singing
-  "you told the whole panyard", with the stock's beat. Both could be made to sing the tune instead.
-- **Is a boast about one tune the same as that boast about another?** We say so, since "I make
-  'Mango' ring sweet" beside "I make 'Soca' ring sweet" sounds like a repeat.
+- **Should `undo` be refused if the earlier verse lacks a kept word?** Its ticket has the tuner go
+  back regardless, but rule 4 outranks that, so we refuse. That means that a `keep` or `teach` that
+  changed a verse can hardly ever be undone. The tuner could go back and work the word in again
+  instead, but that takes blows.
+- **Should `undo` bring back a repeat that a whack no longer excuses?** By rule 9 we refuse, though
+  the judge may have liked that verse. An `undo` could be made an excuse of its own.
 
 ## Rules that must always hold
 1. A verse that I'm asked to judge always rhymes and scans.
@@ -22,6 +23,7 @@
 10. Wherever a finished verse sings my word as a tune, it has the syllables that I taught, and the
     one that I marked falls on a beat.
 11. A taught word is as safe as any kept word, and a refused `teach` leaves no trace.
+12. `undo` never touches the rival's verse or the score, and a refused `undo` leaves no trace.
 
 ## Other rules
 - A round lasts until both tuners have a finished verse. The judge may call for any number of them
@@ -44,7 +46,8 @@
 - A loser's new kept word goes to the first couplet that has it, or else to the label's. The other
   couplet takes it instead if that saves a repeat or the retort.
 - A kept word stays in the couplet that took it, so a whack there can be refused even though the
-  loser's other couplet has the word too.
+  loser's other couplet has the word too. It changes couplets only when `undo` brings back a verse
+  that has it in the other one alone, or that was already keeping it there.
 - Kept words may drive both tuners to the very same couplet.
 - A word is refused if the tuners can't both fit it in beside those already kept. That includes a
   word that only an answer can use, such as "panyard", unless it has been taught.
@@ -56,6 +59,7 @@
 - A taught word is sung as the name of a tune, with a capital and in single quotes, in a boast about
   playing it, and never as a name for the rival. Each tuner has at least four such boasts, with
   retorts, for each of the six shapes of word. They're boasts like any other.
+- A taught word that a tuner sings plainly, such as "panyard" in an answer, counts as kept.
 - A taught word is remembered all evening. On a later drum, `keep` has it sung as a tune unless they
   can keep it plainly, and teaching it again replaces its beat, except in the quotation.
 - Outside a quotation, they sing a word as a tune only while it's kept.
@@ -75,6 +79,7 @@
 - A refused order leaves no trace: the evening goes on as if it had never been given.
 - An answer uses the retort that was written for the boast. A spare one, such as "that note has gone
   stale", comes in only when a whack or a kept word leaves no other way.
+- One boast about two tunes is a repeat.
 - A quotation counts as its boast. To avoid a repeat, a `keep` or a whack may rework the loser's
   other couplet. Nothing is refused for the sake of this, and getting rid of whacked words comes
   first. Where repeats are forced, there are as few as there can be.
@@ -82,6 +87,17 @@
   to end a repeat.
 - In a later round each tuner drops a boast. One whose kept words need both boasts, or leave only a
   repeat to take their place, sits it out.
+- `undo NAME` takes a tuner back to the whole verse that they had before its words last changed, on
+  this drum. The bare label isn't a verse. The one that's given up becomes the earlier one, so a
+  second `undo` straight afterwards always brings it back.
+- An `undo` has no blow and no remark. The round's number stays, and a verdict straight afterwards
+  prints what it would have without it. Later orders, and the loser's quotation, go by the verse that
+  then stands.
+- A word that was kept since is just as safe in the earlier verse. If that verse lacks one, `undo` is
+  refused, and names the first: `Ivy can't go back without losing "thunder".`
+- If the earlier verse has more repeats than the kept words force, and no whack still excuses them,
+  `undo` is refused: `Ivy can't go back without singing a boast twice.` An `undo` doesn't end a
+  whack's excuse.
 - Case, quotes, brackets and stops don't matter in an order, except for the capitals that mark a
   taught word's beat. A line of marks alone, such as "?", isn't an order.
 - There are no ties, and no last drum. The evening ends at `quit`, or at the end of the input.
