@@ -9,6 +9,7 @@ pub type Command =
   | keep(Text)
   | teach(Tune?)  // none if the word isn't marked as it should be
   | whack(List<Tuner>, Pointer)
+  | undo(Tuner)
   | winner(Tuner)
   | show
   | help
@@ -27,6 +28,7 @@ pub fn parse(line: Str) -> Command? {
     ["teach", _] => :teach(tune.parse(typed[1]))
     ["teach", ..] => :teach(none)
     ["whack", ..] => parse_whack(words[1..])
+    ["undo", name] => :undo(try Tuner.from_name(name))
     ["show"] => :show
     ["help"] => :help
     ["quit"] => :quit
@@ -62,6 +64,8 @@ expect parse("whack Ivy my tenor") == :whack([:ivy], :words(["my", "tenor"]))
 expect parse("whack Fitz's line 2") == :whack([:fitz], :line(2))
 expect parse("whack 1") == :whack([:fitz, :ivy], :line(1))
 expect parse("whack") is none and parse("whack ivy") is none
+expect parse("undo fitz") == :undo(:fitz) and parse("UNDO Ivy") == :undo(:ivy)
+expect parse(each("undo", "undo both", "undo ivy 1", "undo fitz ivy", "undo wins")) is none
 
 test "the marks around the judge's words make no difference" {
   (open, close) = each(("\"", "\""), ("'", "'"), ("“", "”"), ("‘", "’"), ("[", "]"), ("(", ")"))
@@ -73,6 +77,7 @@ test "the marks around the judge's words make no difference" {
     ("teach", "ca-LYP-so"),
     ("whack ivy", "my pan's in fine fettle"),
     ("whack", "2"),
+    ("undo", "ivy"),
     ("winner", "ivy"),
   )
   plain = parse("{order} {words}") else panic("the plain order is understood")

@@ -16,6 +16,8 @@ pub type Refusal =
   | cannot_keep(Text)
   | no_such_spot
   | cannot_whack(Tuner)
+  | no_earlier_verse(Tuner)
+  | would_lose(Tuner, Text)  // a kept word that the earlier verse lacks
 
 // All that changes when a tuner tries a verse out. An order that may be refused works on a copy.
 data Mood { heard: Heard, rng: random.Rng }
@@ -43,7 +45,8 @@ pub type Contest {
   pub readonly rounds: Int = 0,        // on this drum
   pub readonly kept: List<Text> = [],  // on this drum
   pub readonly wins: [Int; 2] = [0, 0],
-  taught: Map<Text, Tune> = Map(),  // all evening, by word
+  earlier: [Verse?; 2] = [none, none],  // each tuner's verse before it last changed on this drum
+  taught: Map<Text, Tune> = Map(),      // all evening, by word
   mood: Mood,
   last_win: ProofOnly<Win?> = proof_only(none),
 }
@@ -170,6 +173,12 @@ fn Contest.accept(edit self, works: [Work; 2], kept: List<Text>) -> List<Stroke>
 
   verses = [works[0].verse, works[1].verse]
   if not are_ready(verses, kept) { panic("a tuner stopped before the verse was finished") }
+  for side in 0..2 {
+    if @is_hammered() and not verses[side].has_same_words(@verses[side]) {
+      @earlier[side] = @verses[side]
+    }
+  }
+
   @verses = verses
   @kept = kept
 
@@ -274,6 +283,7 @@ fn Contest.keep_as_tune(edit self, tune: Tune) -> List<Stroke> {
 // The boasts about the tune stay in the grammar until the next drum brings a new one.
 fn Contest.learn(edit self, tune: Tune) {
   @verses = [@verses[0].with_tune(tune), @verses[1].with_tune(tune)]
+  @earlier = [@earlier[0]?.with_tune(tune), @earlier[1]?.with_tune(tune)]
   @taught[tune.word()] = tune
 }
 
@@ -387,6 +397,18 @@ fn Contest.whack_work(
   work
 }
 
+// Swaps a tuner's verse for the earlier one. It uses up no random numbers.
+pub fn Contest.undo(edit self, tuner: Tuner) {
+  if not @is_hammered() { fail Refusal.not_hammered_yet }
+  var verse = @earlier[Int(tuner)] else fail Refusal.no_earlier_verse(tuner)
+  if @kept.first_where(word => not verse.has_word(word)) is some(word) {
+    fail Refusal.would_lose(tuner, word)
+  }
+
+  for word in @kept { verse.take_over(word, @verse(tuner)) }
+  @earlier[Int(tuner)] = replace(edit @verses[Int(tuner)], verse)
+}
+
 // A boast about a tune comes first, then one that has a taught word, and then the one that was
 // drawn.
 fn Contest.line_to_quote(self, couplet: Couplet, drawn: LineIndex) -> Line {
@@ -434,6 +456,7 @@ pub fn Contest.name_winner(edit self, winner: Tuner) {
   @wins[Int(winner)] += 1
   @rounds = 0
   @kept = []
+  @earlier = [none, none]
   @label = label.generate(edit @mood.rng)
   @verses = bare_verses(@label)
   @verses[Int(winner.rival())].couplets.push(verse.answer_to(boast, tune))

@@ -22,6 +22,7 @@ pub const help: Text = """
   whack NAME WORDS  demand another whack there, as in: whack ivy my tenor
   whack NAME LINE   the same for a line's boast, as in: whack fitz 2
                     (leave out the name, and both take a whack)
+  undo NAME         have a tuner go back to the verse before this one
   fitz, or ivy      name the winner, and roll in the next drum
   show              look at the label and the verses again
   quit              close the yard
@@ -52,6 +53,8 @@ pub fn refusal(contest: Contest, reason: Refusal) -> Text {
     :cannot_keep(word) if contest.kept.is_empty() =>
       "They can't both make {quoted(word)} fit this label."
     :cannot_keep(word) => "They can't both fit {quoted(word)} in beside {kept_words(contest)}."
+    :no_earlier_verse(tuner) => "{tuner.title} has no earlier verse on this drum."
+    :would_lose(tuner, word) => "{tuner.title} can't go back without losing {quoted(word)}."
   }
 }
 
@@ -67,6 +70,8 @@ pub fn keeping(word: Str) -> Text { "You chalk {quoted(word)} on both drums. It 
 pub fn cannot_spare(tuner: Tuner, words: [Text]) -> Text {
   "{tuner.title} can't spare {quoted(words.join(" "))}, and tunes around it."
 }
+
+pub fn going_back(tuner: Tuner) -> Text { "{tuner.title} goes back to the earlier verse." }
 
 // The label on the side of a drum.
 pub fn drum(contest: Contest) -> Text {

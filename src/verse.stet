@@ -249,6 +249,34 @@ pub fn Verse.is_finished(self) -> Bool { @couplets.all(couplet => couplet.is_fin
 
 pub fn Verse.has_word(self, word: Text) -> Bool { @couplets.any(couplet => couplet.has_word(word)) }
 
+// Whether the two read alike, whatever their grammars and kept words.
+pub fn Verse.has_same_words(self, other: Verse) -> Bool {
+  require @couplets.size == other.couplets.size
+
+  every part in 0..@couplets.size {
+    every at in 0..2 {
+      @couplets[part].lines[at].words() == other.couplets[part].lines[at].words()
+    }
+  }
+}
+
+// Keeps a word that this verse sings, as it comes back in place of a later one. If it can, the word
+// stays in the couplet that took it.
+pub fn Verse.take_over(edit self, word: Text, later: Verse) {
+  require @has_word(word), @couplets.size == later.couplets.size
+
+  if @couplets.any(couplet => couplet.kept.has(word)) { return }
+
+  part = if later.couplets.find_where(couplet => couplet.kept.has(word)) is some(taker)
+      and @couplets[taker].has_word(word) {
+    taker
+  } else {
+    @couplets.find_where(couplet => couplet.has_word(word)) else panic("the verse has the word")
+  }
+
+  @couplets[part].keep(word)
+}
+
 // How the judge points at a weak spot. A line's number, from 1, stands for its boast.
 pub type Pointer = words(List<Text>) | line(Int)
 

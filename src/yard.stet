@@ -57,6 +57,10 @@ fn Yard.obey(edit self, order: Command) -> List<Text> {
       @remarks(tuners.filter(tuner => has_struck(strokes, tuner)), :whacked)
         + @race(strokes, excuses)
     }
+    :undo(tuner) => {
+      @contest.undo(tuner)
+      [show.going_back(tuner), show.standing(@contest)]
+    }
     :winner(winner) => {
       @contest.name_winner(winner)
       last_words = "{@banter.remark(winner, :wins)}\n{@banter.remark(winner.rival(), :loses)}"

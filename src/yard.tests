@@ -702,3 +702,108 @@ test "teaching a word again replaces its beat, except in the quotation" {
   for order in ["fitz", "keep mango", ""] { _ = yard.hear(order) }
   expect tunes_sung(yard.contest, :fitz) == ["man-GO"]
 }
+
+const too_early: Text = "Nobody has struck a blow yet. Press Enter to start the hammers."
+
+test "a tuner goes back to the verse before the last round" {
+  replies = replies_to(1, ["", "", "undo ivy", "show"])
+  expect replies[2] == ["Ivy goes back to the earlier verse."] + replies[3]
+  expect replies[3] == [
+    """
+      The label said: Liquids may explode. Please report all leaks.
+
+      Fitz sings:
+          The liquids explode when my bass lets it burst.
+          Confess all your leaks, for I always come first.
+
+      Ivy sings:
+          All liquids explode, while your head's twice its size.
+          Report all your leaks; I bring tears to their eyes.
+      """,
+  ]
+}
+
+test "a second undo brings back the verse that was given up" {
+  replies = replies_to(2, ["", "", "", "whack fitz zebra", "show", "undo fitz", "undo fitz"])
+  expect replies[5] == [
+    "Fitz goes back to the earlier verse.",
+    """
+      The label said: Keep away from heat. Seals may crack without warning.
+
+      Fitz sings:
+          Keep away from my pan, for my chrome is too bright.
+          Those seals may well crack, for your tenor's a fright.
+
+      Ivy sings:
+          Keep away from the heat, for I still have the knack.
+          Your pan needs repair, and those seals may well crack.
+      """,
+  ]
+  expect replies[6] == ["Fitz goes back to the earlier verse."] + replies[4]
+}
+
+test "an undo that's too early or badly put leaves no trace, and help says how to put it" {
+  replies =
+    replies_to(3, ["undo ivy", "", "undo ivy", "undo", "undo both", "undo ivy 1", "", "help"])
+  expect replies[0] == [too_early] and replies[2] == ["Ivy has no earlier verse on this drum."]
+  expect replies[3..6].all(reply => reply == [show.not_understood])
+  expect [replies[1], replies[6]] == replies_to(3, ["", ""])
+  expect replies[7][0].lines()[6..8] == [
+    "undo NAME         have a tuner go back to the verse before this one",
+    "fitz, or ivy      name the winner, and roll in the next drum",
+  ]
+}
+
+test "a whack can be undone, but only by the tuner who took it" {
+  replies = replies_to(41, ["", "whack ivy 1", "undo fitz", "Undo \"Ivy\"."])
+  expect replies[2] == ["Fitz has no earlier verse on this drum."]
+  expect replies[3] == ["Ivy goes back to the earlier verse."] + replies[0].last_items(1)
+}
+
+test "a loser's answer comes back too" {
+  replies = replies_to(5, ["", "ivy", "", "whack fitz 4", "undo fitz"])
+  expect replies[4] == ["Fitz goes back to the earlier verse."] + replies[2].last_items(1)
+  expect replies[4][1].contains("They wept for the drum, and your tuning fork lies.")
+}
+
+test "a new drum has no earlier verses" {
+  replies = replies_to(13, ["", "", "fitz", "undo fitz", "", "undo fitz", "undo ivy"])
+  expect replies[3] == [too_early]
+    and replies[5..]
+      == [["Fitz has no earlier verse on this drum."], ["Ivy has no earlier verse on this drum."]]
+}
+
+test "a verdict after an undo prints what it would have without it" {
+  replies = replies_to(7, ["", "", "undo fitz", "undo ivy", "ivy"])
+  expect replies[3] == ["Ivy goes back to the earlier verse."] + replies[0].last_items(1)
+  expect replies[4] == replies_to(7, ["", "", "ivy"])[2]
+}
+
+test "the round's number stays, and later orders go by the verse that came back" {
+  undone: List<Text> = ["", "", "undo ivy"]
+  expect reply_to(1, undone + [""])[0] == "--- Round 3 ---"
+  expect reply_to(1, undone + ["whack ivy code"])[0].starts_with("No such spot")
+  expect not verses_in(reply_to(1, undone + ["whack ivy tears"])).contains("tears")
+
+  answer = verses_in(reply_to(1, undone + ["ivy", ""]))
+  expect answer.contains("\"Your head's twice its size.\"")
+    or answer.contains("\"I bring tears to their eyes.\"")
+}
+
+test "a tuner won't go back to a verse that lacks a kept or taught word, and that leaves no trace" {
+  (order, word) = each(("keep thunder", "thunder"), ("teach MAN-go", "mango"))
+  var replies = replies_to(1, ["", "keep leaks", "{order}", "undo ivy", "show", "", "undo ivy"])
+  expect replies.remove(3) == ["Ivy can't go back without losing \"{word}\"."]
+  expect replies == replies_to(1, ["", "keep leaks", "{order}", "show", "", "undo ivy"])
+  expect replies[5][0] == "Ivy goes back to the earlier verse."
+}
+
+test "keeping a word that a tuner already sings isn't a change" {
+  expect reply_to(1, ["", "keep leaks", "undo ivy"])[0] == "Ivy has no earlier verse on this drum."
+  expect verses_in(reply_to(1, ["", "", "keep leaks", "undo ivy"])).contains("twice its size")
+}
+
+test "a word that was kept since is safe in the verse that comes back" {
+  passages = reply_to(41, ["", "whack ivy 1", "keep leaks", "undo ivy", "whack ivy leaks"])
+  expect verses_in(passages).split_text("\n\n")[2].contains("leaks")
+}
