@@ -18,6 +18,7 @@ pub type Refusal =
   | cannot_whack(Tuner)
   | no_earlier_verse(Tuner)
   | would_lose(Tuner, Text)  // a kept word that the earlier verse lacks
+  | would_repeat(Tuner)
 
 // All that changes when a tuner tries a verse out. An order that may be refused works on a copy.
 data Mood { heard: Heard, rng: random.Rng }
@@ -45,8 +46,9 @@ pub type Contest {
   pub readonly rounds: Int = 0,        // on this drum
   pub readonly kept: List<Text> = [],  // on this drum
   pub readonly wins: [Int; 2] = [0, 0],
-  earlier: [Verse?; 2] = [none, none],  // each tuner's verse before it last changed on this drum
-  taught: Map<Text, Tune> = Map(),      // all evening, by word
+  taught: Map<Text, Tune> = Map(),         // all evening, by word
+  earlier: [Verse?; 2] = [none, none],     // each tuner's verse before it last changed
+  just_undid: [Bool; 2] = [false, false],  // whether each tuner's latest order was an undo
   mood: Mood,
   last_win: ProofOnly<Win?> = proof_only(none),
 }
@@ -176,6 +178,7 @@ fn Contest.accept(edit self, works: [Work; 2], kept: List<Text>) -> List<Stroke>
   for side in 0..2 {
     if @is_hammered() and not verses[side].has_same_words(@verses[side]) {
       @earlier[side] = @verses[side]
+      @just_undid[side] = false
     }
   }
 
@@ -202,6 +205,7 @@ pub fn Contest.play_round(edit self) -> List<Stroke> {
   ivy = @round_work(:ivy)
   strokes = @accept([fitz, ivy], @kept)
   @rounds += 1
+  @just_undid = [false, false]
   strokes
 }
 
@@ -307,6 +311,7 @@ fn Contest.keep_as_is(edit self, word: Text) -> List<Stroke> {
   fitz = @keep_work(:fitz, word, edit mood) else fail Refusal.cannot_keep(word)
   ivy = @keep_work(:ivy, word, edit mood) else fail Refusal.cannot_keep(word)
   @mood = mood
+  @just_undid = [false, false]
   if @is_hammered() { return @accept([fitz, ivy], @kept + [word]) }
 
   @verses = [fitz.verse, ivy.verse]
@@ -406,7 +411,16 @@ pub fn Contest.undo(edit self, tuner: Tuner) {
   }
 
   for word in @kept { verse.take_over(word, @verse(tuner)) }
+
+  // A whack's excuse for a repeat outlasts an undo, but not the tuner's next order.
+  var mood = copy @mood
+  if not @just_undid[Int(tuner)]
+      and draft.repeats_needlessly(verse, @verse(tuner), mood.tastes(tuner, verse, 0)) {
+    fail Refusal.would_repeat(tuner)
+  }
+
   @earlier[Int(tuner)] = replace(edit @verses[Int(tuner)], verse)
+  @just_undid[Int(tuner)] = true
 }
 
 // A boast about a tune comes first, then one that has a taught word, and then the one that was

@@ -559,3 +559,43 @@ test "each tuner boasts of a tune in their own voice, and finds a new boast when
     expect before.all(line => boasts[line.boast() else panic("no boast")].voice == tuner)
   }
 }
+
+// The fewest repeats that the kept words force, if each stays in its couplet of either verse.
+fn forced_repeats(earlier: Verse, now: Verse) -> Int? {
+  [earlier, now].filter_map(verse => fewest_repeats(verse)).min()
+}
+
+// A refusal is judged by the verse that an excused undo would have brought back.
+fn check_undo(edit contest: Contest, is_excused: Bool) -> Bool {
+  var excused = Contest { ..contest, just_undid: [true, true] }
+  excused.undo(:fitz) catch _ { return false }
+  is_needless = repeats(excused) > 0
+    and repeats(excused) != forced_repeats(excused.verse(:fitz), contest.verse(:fitz))
+  if is_needless and not is_excused {
+    expect contest.undo(:fitz) fails :would_repeat(:fitz)
+    return false
+  }
+
+  contest.undo(:fitz)
+  true
+}
+
+test "an undo brings back a repeat just when kept words or a whack still excuse it" (seed: u32) {
+  set_time_limit(120s)
+  var contest = second_drum(seed), rng = random.new(seed), is_excused = false
+  _ = contest.keep(crowding_word(contest, edit rng)) catch _ {}
+  _ = contest.play_round()
+  for _ in 0..10 {
+    var is_obeyed = true
+    match rng.below(4) {
+      0 => _ = contest.keep(crowding_word(contest, edit rng)) catch _ { is_obeyed = false }
+      1 => _ = contest.play_round()
+      else => _ = contest.whack([:fitz], :line(4)) catch _ { is_obeyed = false }
+    }
+
+    if is_obeyed { is_excused = false }
+    for _ in 0..rng.below(3) {
+      if check_undo(edit contest, is_excused) { is_excused = true }
+    }
+  }
+}

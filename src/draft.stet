@@ -111,6 +111,13 @@ fn Draft.varied_within(self, parts: Size, tolerated: [Size]) -> Draft {
   better.min_by(draft => (draft.repeats().size, -draft.merit())) else tolerant
 }
 
+// Whether an earlier verse has more repeats than its kept words force. The verse that stands now
+// has the same grammar, but may be keeping a word in the other couplet, so that's tried too.
+pub fn repeats_needlessly(earlier: Verse, now: Verse, tastes: [Taste]) -> Bool {
+  repeats = standing(earlier, tastes).repeats().size
+  repeats > 0 and [earlier, now].any(it => standing(it, tastes).varied().repeats().size < repeats)
+}
+
 // For a later round, in which the label's couplet drops a boast: this line's, or else the other's.
 // The tuner would sooner sit the round out than repeat one, and touches the answer only to end a
 // repeat that an earlier whack left.

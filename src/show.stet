@@ -55,6 +55,7 @@ pub fn refusal(contest: Contest, reason: Refusal) -> Text {
     :cannot_keep(word) => "They can't both fit {quoted(word)} in beside {kept_words(contest)}."
     :no_earlier_verse(tuner) => "{tuner.title} has no earlier verse on this drum."
     :would_lose(tuner, word) => "{tuner.title} can't go back without losing {quoted(word)}."
+    :would_repeat(tuner) => "{tuner.title} can't go back without singing a boast twice."
   }
 }
 

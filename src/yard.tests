@@ -807,3 +807,28 @@ test "a word that was kept since is safe in the verse that comes back" {
   passages = reply_to(41, ["", "whack ivy 1", "keep leaks", "undo ivy", "whack ivy leaks"])
   expect verses_in(passages).split_text("\n\n")[2].contains("leaks")
 }
+
+// Fitz keeps "slack" in line 1, and this whack leaves him only the same boast for line 4.
+const forcing_a_repeat: List<Text> = ["", "ivy", "keep slack", "", "whack fitz 4"]
+
+const no_repeating: Text = "Fitz can't go back without singing a boast twice."
+
+test "a repeat comes back while its whack still excuses it" {
+  meanwhile = each("show", "whack ivy 1", "undo ivy", "keep banana", "whack fitz 3")
+  passages = reply_to(12, forcing_a_repeat + ["undo fitz", "{meanwhile}", "undo fitz"])
+  expect passages[0] == "Fitz goes back to the earlier verse."
+  expect verses_in(passages).split_text("\n\n")[1].count("notes have gone slack") == 2
+}
+
+test "a repeat doesn't come back after the tuner's next round, keep or whack" {
+  since: List<Text> = each([""], ["keep heat"], ["whack fitz 2"], ["undo fitz", "keep heat"])
+  var replies = replies_to(12, forcing_a_repeat + since + ["undo fitz", "show", ""])
+  expect replies.remove(replies.size - 3) == [no_repeating]
+  expect replies == replies_to(12, forcing_a_repeat + since + ["show", ""])
+}
+
+test "nor after a round that the tuner sits out" {
+  pinning: List<Text> = ["", "ivy", "keep slack", "", "keep feet", "whack fitz 4", "undo fitz"]
+  replies = replies_to(12, pinning + ["", "undo fitz"])
+  expect replies[7][1].starts_with("Fitz: ") and replies[8] == [no_repeating]
+}
