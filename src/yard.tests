@@ -7,7 +7,13 @@ import ./samples { shapes }
 
 // A judge's words are picked from what's on the drums, so that most of them land. A whack that
 // names no tuner is for both.
-type Step = round | keep(u8) | whack(Tuner?, u8) | whack_line(Tuner?, u8) | winner(Tuner)
+type Step =
+  | round
+  | keep(u8)
+  | whack(Tuner?, u8)
+  | whack_line(Tuner?, u8)
+  | undo(Tuner)
+  | winner(Tuner)
 
 // `recall` asks them to keep a word that they may have been taught.
 type TeachingStep = teach(u8) | recall(u8) | round | winner(Tuner) | other(Step)
@@ -74,6 +80,7 @@ fn telling_words(printed: [Text]) -> List<Text> {
 type Spectator {
   label: List<List<Text>> = [],
   lines: [List<List<Text>>; 2] = [[], []],
+  earlier: [List<List<Text>>?; 2] = [none, none],  // each tuner's lines before they last changed
   kept: List<Text> = [],
   is_sung: Bool = false,  // whether this drum has had a round
   score: [Int; 2] = [0, 0],
@@ -86,6 +93,7 @@ type Spectator {
 fn Spectator.words(self, side: Int) -> List<Text> { @lines[side].flatten() }
 
 fn Spectator.watch(edit self, passages: [Text]) {
+  (before, was_sung) = (@lines, @is_sung)
   for passage in passages {
     rows = passage.lines()
     if passage.starts_with("Drum ") {
@@ -105,6 +113,16 @@ fn Spectator.watch(edit self, passages: [Text]) {
       @is_sung = passage.contains(" sings:")
     } else if words_of(rows[0]) is [_, name, "stretches" | "sinks" | "swaps", ..] {
       @check_blow(side_of(name), rows)
+    } else if words_of(rows[0]) is [name, "goes", "back", ..] {
+      @lines[side_of(name)] = @earlier[side_of(name)] else panic("there's no earlier verse")
+    }
+  }
+
+  for side in 0..2 {
+    if not (was_sung and @is_sung) {
+      @earlier[side] = none
+    } else if @lines[side] != before[side] {
+      @earlier[side] = before[side]
     }
   }
 }
@@ -309,6 +327,31 @@ fn Spectator.call_round(edit self, edit yard: Yard) {
   }
 }
 
+// Just the named tuner goes back, with no blow or remark, or the judge is told why not. A slow
+// model in contest.tests says which repeats may come back.
+fn Spectator.undo(edit self, edit yard: Yard, tuner: Tuner) {
+  passages = yard.hear("undo {tuner.name}")
+  reply = passages[..passages.size - 1]
+  if not @is_sung {
+    expect reply == [too_early]
+    return
+  }
+
+  earlier = copy @earlier[Int(tuner)] else {
+    expect reply == ["{tuner.title} has no earlier verse on this drum."]
+    return
+  }
+
+  if @kept.first_where(word => not earlier.flatten().has(word)) is some(word) {
+    expect reply == ["{tuner.title} can't go back without losing \"{word}\"."]
+  } else if reply == ["{tuner.title} can't go back without singing a boast twice."] {
+    expect repeats_in(earlier) > 0
+  } else {
+    expect reply == ["{tuner.title} goes back to the earlier verse.", yard.hear("show")[0]]
+    @watch(passages)
+  }
+}
+
 fn Spectator.judge(edit self, edit yard: Yard, step: Step) {
   either = @words(0) + @words(1)
   match step {
@@ -317,6 +360,7 @@ fn Spectator.judge(edit self, edit yard: Yard, step: Step) {
     :whack(some(tuner), which) => @whack(edit yard, tuner, :word(any_of(@words(Int(tuner)), which)))
     :whack(none, which) => @whack(edit yard, none, :word(any_of(either, which)))
     :whack_line(named, which) => @whack(edit yard, named, :line(which % 4 + 1))
+    :undo(tuner) => @undo(edit yard, tuner)
     :winner(tuner) => @watch(yard.hear(tuner.name))
   }
 
@@ -419,6 +463,28 @@ test "whack after whack at both tuners lands or is refused, with or without kept
   for turn in 0..40 { steps.push(:whack(none, u8(turn * 5))) }
   for line in 0..4 { steps.push(:whack_line(none, u8(line))) }
   play(each(0..2), steps)
+}
+
+test "a judge who undoes order after order can't break a verse" {
+  set_time_limit(120s)
+  var steps = List<TeachingStep>()
+  for drum in 0..5 {
+    which = u8(drum * 7)
+    orders: List<TeachingStep> = [
+      :round,
+      :other(:whack_line(none, which)),
+      :other(:keep(which)),
+      :round,
+      :teach(which),
+      :other(:whack(none, which)),
+      :winner(:ivy),
+    ]
+    for order in orders {
+      steps += [order, :other(:undo(:fitz)), :other(:undo(Tuner.all[drum % 2]))]
+    }
+  }
+
+  play_teaching(each(0..3), steps)
 }
 
 test "any line at all gets an answer, and no control character is echoed" (
@@ -808,6 +874,29 @@ test "a word that was kept since is safe in the verse that comes back" {
   expect verses_in(passages).split_text("\n\n")[2].contains("leaks")
 }
 
+fn couplets_keeping(yard: Yard, word: Text) -> List<Bool> {
+  yard.contest.verse(:fitz).couplets.map(couplet => couplet.kept.has(word))
+}
+
+// The verse before this whack has "the" in both couplets, but "you" only in the answer.
+test "a kept word changes couplets only if the verse that comes back lacks it there" {
+  (word, taker) = each(("the", [false, true]), ("you", [true, false]))
+  var yard = yard_after(1, ["", "ivy", "", "whack fitz 1", "keep {word}"])
+  expect couplets_keeping(yard, word) == taker
+
+  expect yard.hear("undo fitz")[0] == show.going_back(:fitz)
+  expect couplets_keeping(yard, word) == [false, true]
+
+  _ = yard.hear("undo fitz")
+  expect couplets_keeping(yard, word) == taker
+}
+
+test "a tuner who goes back still knows a tune that was taught since" {
+  var yard = yard_after(6, ["", "ivy", "", "", "teach PAN-yard"])
+  expect yard.hear("undo fitz")[0] == show.going_back(:fitz)
+  expect yard.contest.verse(:fitz).couplets.all(couplet => couplet.could_name_tune())
+}
+
 // Fitz keeps "slack" in line 1, and this whack leaves him only the same boast for line 4.
 const forcing_a_repeat: List<Text> = ["", "ivy", "keep slack", "", "whack fitz 4"]
 
@@ -831,4 +920,32 @@ test "nor after a round that the tuner sits out" {
   pinning: List<Text> = ["", "ivy", "keep slack", "", "keep feet", "whack fitz 4", "undo fitz"]
   replies = replies_to(12, pinning + ["", "undo fitz"])
   expect replies[7][1].starts_with("Fitz: ") and replies[8] == [no_repeating]
+}
+
+fn order_for(step: Step, contest: Contest) -> Text {
+  sung = contest.verses.flat_map(verse => verse.lines().flat_map(line => line.words()))
+  match step {
+    :round => ""
+    :keep(which) => "keep {any_of(sung, which)}"
+    :whack(named, which) => "whack {named?.name else ""} {any_of(sung, which)}"
+    :whack_line(named, which) => "whack {named?.name else ""} {which % 4 + 1}"
+    :undo(tuner) => "undo {tuner.name}"
+    :winner(tuner) => "{tuner.name}"
+  }
+}
+
+test "an undo that's refused, or is undone again, leaves the rest of the evening as it was" (
+  seed: u32,
+  steps: [(Step, Tuner); 8],
+) {
+  set_time_limit(120s)
+  var plain = yard_after(seed, ["", "ivy", ""]), doubting = copy plain
+  for (step, tuner) in steps {
+    order = order_for(step, plain.contest)
+    expect doubting.hear(order) == plain.hear(order)
+
+    if doubting.hear("undo {tuner.name}")[0] == show.going_back(tuner) {
+      expect doubting.hear("undo {tuner.name}") == [show.going_back(tuner)] + plain.hear("show")
+    }
+  }
 }
