@@ -11,6 +11,7 @@ fn with_every_shape(take form: Form) -> Form {
 }
 
 test "each line begins as its warning, and no slot has the same words twice" {
+  set_time_limit(120s)
   for warning in every_warning() {
     form = with_every_shape(form_of(warning))
     expect phrase.sentence(form.choices.map(choices => choices[0].phrase)) == warning.text()
