@@ -73,6 +73,32 @@ pub type Contest {
       and rules.must_quote(answering[1].lines[0].form, win.boast, win.tune)
   }
 
+  // An earlier verse is finished too, and is held to the same warnings and the same quotation.
+  claim every side in 0..2 {
+    if @earlier[side] is some(verse) {
+      @rounds > 0
+        and rules.is_finished(verse)
+        and rules.is_made_from(verse.couplets[0], @label)
+        and verse.couplets.size == @verses[side].couplets.size
+    }
+  }
+
+  claim if @last_win is some(win) and @earlier[Int(win.winner.rival())] is some(verse) {
+    verse.couplets.size == 2
+      and rules.must_quote(verse.couplets[1].lines[0].form, win.boast, win.tune)
+  }
+
+  // A verse becomes the earlier one just when its words change. The bare label never does.
+  claim every method except [name_winner, undo] {
+    every side in 0..2 {
+      if old @rounds > 0 and not rules.reads_as(@verses[side], (old @verses)[side]) {
+        rules.is_same_memory(@earlier[side], (old @verses)[side])
+      } else {
+        rules.is_same_memory(@earlier[side], (old @earlier)[side])
+      }
+    }
+  }
+
   // Nothing but a verdict changes the drum, the score or what has to be answered.
   claim every method except [name_winner] {
     @last_win == old @last_win and @label == old @label and @wins == old @wins
@@ -113,6 +139,20 @@ pub proof fn loser_answers(contest: Contest, win: Win) {
   spec answer = contest.verse(win.winner.rival()).couplets[1]
   claim rules.is_quote(rules.standing(answer.lines[0], 4), win.boast, win.tune)
     and rules.ends_rhyme(answer)
+}
+
+// For the claim below. Returns none if the undo is refused.
+fn after_undo(contest: Contest, tuner: Tuner) -> Contest? {
+  var after = contest
+  after.undo(tuner) catch _ { return none }
+  after
+}
+
+// An undo never costs the judge a verse, since a second one always brings it back.
+pub proof fn undo_can_be_undone(contest: Contest, tuner: Tuner) {
+  claim if after_undo(contest, tuner) is some(once) and after_undo(once, tuner) returns second {
+    second is some(twice) and rules.has_same_lines(twice.verse(tuner), contest.verse(tuner))
+  }
 }
 
 pub fn Contest.new(seed: Int) -> Contest {
@@ -279,6 +319,18 @@ fn Contest.keep_as_tune(edit self, tune: Tune) -> List<Stroke> {
 
   var trial = copy self
   trial.learn(tune)
+  proof {
+    rules.alike_reads_alike(trial.verses[0], @verses[0])
+    rules.alike_reads_alike(trial.verses[1], @verses[1])
+    if trial.earlier[0] is some(now) and @earlier[0] is some(was) {
+      rules.alike_reads_alike(now, was)
+    }
+
+    if trial.earlier[1] is some(now) and @earlier[1] is some(was) {
+      rules.alike_reads_alike(now, was)
+    }
+  }
+
   strokes = trial.keep_as_is(tune.word())
   self = trial
   strokes
@@ -286,6 +338,11 @@ fn Contest.keep_as_tune(edit self, tune: Tune) -> List<Stroke> {
 
 // The boasts about the tune stay in the grammar until the next drum brings a new one.
 fn Contest.learn(edit self, tune: Tune) {
+  claim every side in 0..2 {
+    rules.reads_as(@verses[side], (old @verses)[side])
+      and rules.is_same_memory(@earlier[side], (old @earlier)[side])
+  }
+
   @verses = [@verses[0].with_tune(tune), @verses[1].with_tune(tune)]
   @earlier = [@earlier[0]?.with_tune(tune), @earlier[1]?.with_tune(tune)]
   @taught[tune.word()] = tune
@@ -404,13 +461,44 @@ fn Contest.whack_work(
 
 // Swaps a tuner's verse for the earlier one. It uses up no random numbers.
 pub fn Contest.undo(edit self, tuner: Tuner) {
+  spec side = Int(tuner)
+  spec earlier = (old @earlier)[side]
+  claim if fails { identical(self, old self) }
+  claim if succeeds {
+    earlier is some(was)
+      and rules.has_same_lines(@verses[side], was)
+      and identical(@earlier[side], some((old @verses)[side]))
+  }
+
+  // It touches nothing of the rival's, and nothing that the two of them share.
+  claim identical(@verses[1 - side], (old @verses)[1 - side])
+    and identical(@earlier[1 - side], (old @earlier)[1 - side])
+  claim @rounds == old @rounds and @kept == old @kept and identical(@mood, old @mood)
+
+  // The reason for a refusal fits the verses.
+  spec loses_word = earlier is some(was)
+    and any word in old @kept { not rules.sings_word(was, word) }
+  claim (fails Refusal.not_hammered_yet) == (old @rounds <= 0)
+  claim (fails Refusal.no_earlier_verse(_)) == (old @rounds > 0 and earlier is none)
+  claim (fails Refusal.would_lose(_, _)) == loses_word
+
+  // The verse that was just given up is never refused for a repeat.
+  claim if succeeds { @just_undid[side] }
+  claim if (old @just_undid)[side] and earlier is not none and not loses_word { succeeds }
+
   if not @is_hammered() { fail Refusal.not_hammered_yet }
   var verse = @earlier[Int(tuner)] else fail Refusal.no_earlier_verse(tuner)
   if @kept.first_where(word => not verse.has_word(word)) is some(word) {
     fail Refusal.would_lose(tuner, word)
   }
 
-  for word in @kept { verse.take_over(word, @verse(tuner)) }
+  for at, word in @kept {
+    invariant earlier is some(was) and rules.has_same_lines(verse, was)
+    invariant rules.is_finished(verse)
+    invariant every taken in @kept[..at] { rules.is_keeping(verse, taken) }
+
+    verse.take_over(word, @verse(tuner))
+  }
 
   // A whack's excuse for a repeat outlasts an undo, but not the tuner's next order.
   var mood = copy @mood

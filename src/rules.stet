@@ -91,6 +91,40 @@ pub spec fn stands_as(now: Line, was: Line) -> Bool {
     and if was.form.role is :quotation { identical(now.form, was.form) }
 }
 
+// Line for line, the two have the same words.
+pub spec fn reads_as(now: Verse, was: Verse) -> Bool {
+  opaque
+
+  now.couplets.size == was.couplets.size and every part in 0..was.couplets.size {
+    every at in 0..2 {
+      words_in(now.couplets[part].lines[at]) == words_in(was.couplets[part].lines[at])
+    }
+  }
+}
+
+// Two verses that read alike can stand in for each other in any comparison of words.
+pub proof fn alike_reads_alike(one: Verse, other: Verse) {
+  require reads_as(one, other)
+
+  claim every third: Verse { reads_as(third, one) == reads_as(third, other) }
+}
+
+// Both are missing, or both have the same words.
+pub spec fn is_same_memory(now: Verse?, was: Verse?) -> Bool {
+  if was is some(before) { now is some(after) and reads_as(after, before) } else { now is none }
+}
+
+// The very same lines, whatever words are being kept in them.
+pub spec fn has_same_lines(now: Verse, was: Verse) -> Bool {
+  now.couplets.size == was.couplets.size and every part in 0..was.couplets.size {
+    identical(now.couplets[part].lines, was.couplets[part].lines)
+  }
+}
+
+pub spec fn sings_word(verse: Verse, word: Text) -> Bool {
+  any couplet in verse.couplets { holds_word(couplet, word) }
+}
+
 // One of the verse's couplets is keeping the word, so no blow can take it out of that couplet.
 pub spec fn is_keeping(verse: Verse, word: Text) -> Bool {
   any couplet in verse.couplets { couplet.kept.has(word) }

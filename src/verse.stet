@@ -238,6 +238,8 @@ pub fn Verse.with_tune(self, tune: Tune) -> Verse {
     }
   }
 
+  claim rules.reads_as(result, self)
+  claim if rules.is_finished(self) { rules.is_finished(result) }
   claim every kept: List<Text> {
     if rules.is_ready(self, kept) { rules.is_ready(result, kept) }
   }
@@ -253,6 +255,8 @@ pub fn Verse.has_word(self, word: Text) -> Bool { @couplets.any(couplet => coupl
 pub fn Verse.has_same_words(self, other: Verse) -> Bool {
   require @couplets.size == other.couplets.size
 
+  claim result == rules.reads_as(self, other)
+
   every part in 0..@couplets.size {
     every at in 0..2 {
       @couplets[part].lines[at].words() == other.couplets[part].lines[at].words()
@@ -263,7 +267,11 @@ pub fn Verse.has_same_words(self, other: Verse) -> Bool {
 // Keeps a word that this verse sings, as it comes back in place of a later one. If it can, the word
 // stays in the couplet that took it.
 pub fn Verse.take_over(edit self, word: Text, later: Verse) {
-  require @has_word(word), @couplets.size == later.couplets.size
+  proved require @has_word(word), @couplets.size == later.couplets.size
+
+  claim rules.is_keeping(self, word) and rules.has_same_lines(self, old self)
+  claim rules.is_reworking(self, old self)
+  claim if rules.is_finished(old self) { rules.is_finished(self) }
 
   if @couplets.any(couplet => couplet.kept.has(word)) { return }
 
