@@ -63,6 +63,22 @@ test "a whack that forces a repeat isn't refused, and the next round ends the re
   expect topping(whacked, any_tastes(whacked), 0).verse().times_sung("my hammer is king") == 1
 }
 
+test "a repeat may come back only if the kept words force it, wherever the later verse has them" {
+  var label = finished_couplet()
+  label.keep("king")
+  whacked = whack_comeback(answering_sing(label))
+  tastes = any_tastes(whacked)
+  expect repeats_needlessly(whacked, whacked, tastes)
+
+  var forced = whacked
+  forced.couplets[1].keep("hammer")
+  expect not repeats_needlessly(forced, forced, tastes)
+
+  var later = answering_sing(label)
+  later.couplets[0].keep("hammer")
+  expect repeats_needlessly(forced, later, tastes)
+}
+
 test "a tuner sits a round out sooner than repeat a boast or touch the answer" {
   var label = verse.from_label(label_reading("Keep upright.", "Do not puncture."))
   put(edit label, 0, :aside, ", professor,")
