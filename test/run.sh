@@ -36,3 +36,15 @@ grep -q '^The hammers go quiet. Fitz 60, Ivy 60.' out
   "$PROGRAM" > out
 grep -q "'Strengthsstrengthsstrengths' " out
 grep -q '^Mark up to three syllables' out
+
+# A long night of second thoughts, in which each round and whack is undone, and then brought back.
+for _ in $(seq 100); do
+  printf '\n\nundo ivy\nundo ivy\nwhack 1\nundo fitz\nundo fitz\nivy\n\nundo ivy\nfitz\n'
+done | "$PROGRAM" --seed 4 > out
+test "$(grep -c 'goes back to the earlier verse' out)" -eq 400
+test "$(grep -c '^Ivy has no earlier verse' out)" -eq 100
+grep -q '^The hammers go quiet. Fitz 100, Ivy 100.' out
+
+# An undo of a megabyte isn't understood, and changes nothing.
+{ printf '\n\nundo '; yes ivy | head -n 260000 | tr '\n' ' '; printf '\nshow\n'; } | "$PROGRAM" --seed 4 > out
+printf '\n\nundo\nshow\n' | "$PROGRAM" --seed 4 | cmp - out
