@@ -91,10 +91,10 @@
   this drum. The bare label isn't a verse. The one that's given up becomes the earlier one, so a
   second `undo` straight afterwards always brings it back.
 - An `undo` has no blow and no remark. The round's number stays, and a verdict straight afterwards
-  prints what it would have without it. Later orders, and the loser's quotation, go by the verse that
-  then stands.
-- A word that was kept since is just as safe in the earlier verse. If that verse lacks one, `undo` is
-  refused, and names the first: `Ivy can't go back without losing "thunder".`
+  prints what it would have without it. Later orders, and the loser's quotation, go by the verse
+  that then stands.
+- A word that was kept since is just as safe in the earlier verse. If that verse lacks one, `undo`
+  is refused, and names the first: `Ivy can't go back without losing "thunder".`
 - If the earlier verse has more repeats than the kept words force, and no whack still excuses them,
   `undo` is refused: `Ivy can't go back without singing a boast twice.` An `undo` doesn't end a
   whack's excuse.

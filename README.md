@@ -26,6 +26,7 @@ blow at a time, and you judge.
 | `teach ca-LYP-so` | have both keep a new word, which they sing as the name of a tune |
 | `whack ivy my tenor` | demand another whack at those words |
 | `whack fitz 2` | do the same for the boast in line 2. With no name, both take a whack |
+| `undo ivy` | have her go back to the verse before this one. A second `undo ivy` brings it back |
 | `fitz` or `ivy` | name the winner. The loser answers back on the next drum |
 | `show`, `help`, `quit` | see the verses again, list all this, or leave |
 
@@ -35,6 +36,9 @@ unless you pass `--fast`. `--seed N` plays the same evening again, and this one 
 above:
 
     printf '\nkeep thunder\nwhack ivy 1\nivy\n\nquit\n' | tmp/main --seed 1
+
+A tuner won't go back to a verse that lacks a word that you've since had them keep, or that sings a
+boast twice for the sake of a whack that's now past. You're told so, and nothing changes.
 
 To teach a word, type one to three syllables of one to nine letters from a to z, joined by hyphens.
 Put just the one that takes the beat wholly in capitals, unless it's alone, as in `teach love`. To
@@ -75,8 +79,17 @@ The claims take the rules' meaning from src/rules.stet, which is kept apart from
 - The check behind "can't spare" says yes exactly when the words pointed at still stand, together
   and in order, in the line that was whacked. Printing its answer is only tested.
 - A whack is refused as too early, or as pointing at nothing, exactly when that's so.
-- A refused `keep`, `teach`, `whack` or verdict changes nothing in the contest, not even its random
-  choices.
+- A tuner's verse becomes the earlier one just when a round, `keep`, `teach` or `whack` changes its
+  words. The bare label never does, and a new drum has no earlier verses.
+- An `undo` that isn't refused brings back the earlier verse, word for word. That verse is finished,
+  and has every kept word. A second `undo` straight afterwards is never refused, and brings back the
+  verse that was given up.
+- No `undo` changes the rival's verse or earlier verse, the score, the round's number, the kept
+  words or the contest's random choices.
+- An `undo` is refused as too early, as having nothing to go back to, or as losing a kept word,
+  exactly when that's so. Refusing it for a repeat is only tested.
+- A refused `keep`, `teach`, `whack`, `undo` or verdict changes nothing in the contest, not even its
+  random choices.
 - A winner can be named exactly when a round has been played on the drum, and gains one point.
 - On the next drum only the loser has a second couplet, which can't be finished without quoting one
   of the boasts in the winning verse's first couplet. If either of them names a tune, so does the
@@ -102,7 +115,9 @@ either check:
   a kept word that the other line lacks. A slow model of the full grammar says which verses there
   are, using the proved checks of meter, rhyme and label.
 - That no boast stands twice in a verse, unless kept words or a whack leave no other. The same model
-  says how few repeats there could be.
+  says how few repeats there could be, and so when an `undo` has to be refused for one.
+- That a verdict straight after an `undo` prints what it would have without it, and that an `undo`
+  that's refused or undone again leaves the rest of the evening as it was.
 - That a tune is sung with the syllables and the beat that were last taught, or in a quotation with
   those that the winner sang, and outside a quotation only while it's kept.
 - That a word is learned only if it couldn't be kept anyway, and that `keep` falls back on one that
@@ -115,7 +130,7 @@ either check:
   stresses, a warning's words, a word's rhyme and which boast and tune a phrase holds as they were
   read.
 - That what's printed matches the blows and the verses. A test follows whole evenings from the text
-  alone, and checks the rhyme, meter, label, kept words, tunes, whacks, answers and score.
+  alone, and checks the rhyme, meter, label, kept words, tunes, whacks, undos, answers and score.
 - That Fitz's own boasts never say "my tenor" or "your bass", nor Ivy's "my bass" or "your tenor".
 - That the stock's syllables agree with their spelling, and its stresses with each other.
 
