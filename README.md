@@ -56,28 +56,31 @@ A taught word (tune.stet) adds the boasts in stock/tunes.txt to the grammar, for
 contest.stet holds the judge's rules, and yard.stet and show.stet tell the story.
 
 ## What's proved, and what isn't
-The claims take the rules' meaning from src/rules.stet, which is kept apart from the code.
+The claims take the rules' meaning from src/rules.stet, which is kept apart from the code. They
+cover the contest: the verses, the kept and taught words, the rounds and the score. Reading your
+orders, printing what comes of them and choosing the tuners' remarks are only tested.
 
 **Proved**
 - A blow changes the words in one slot of its couplet, to one of the grammar's choices for that
   slot, and leaves the other slots alone.
 - The meter check accepts just the lines with four beats, three syllables apart, that have at most
   two syllables before the first beat and one after the last.
-- The rhyme check accepts just the last words that the stock gives the same sound and different
-  onsets, so no word rhymes with itself.
+- The rhyme check accepts just the last words that the stock gives the same final sound, with a
+  different sound leading into it, so no word rhymes with itself.
 - The label check accepts a line just when more than half of its warning's words survive outside
-  its boast and its aside, or it has no warning, as in an answer. The first two lines are always
-  held to the warnings on this drum.
+  its boast and any aside, such as "my friend", or it has no warning, as in an answer. The first two
+  lines are always held to the warnings on this drum.
 - A couplet counts as finished exactly when it passes those three checks, has a boast in each line
   and has its kept words.
 - Kept words, taught or not, add up until the verdict. In both verses, each is held by a couplet
   from which no blow can remove it. `keep` never refuses a new word that both tuners already sing.
-- A `teach` that isn't refused keeps its word. If the tuners learn it, they remember the beat that
-  it was given, and otherwise they learn nothing. No taught word is ever forgotten.
+- A `teach` that isn't refused keeps its word. If the tuners learn it, they take the beat that you
+  gave, and otherwise they learn nothing. No taught word is ever forgotten, but that its beat stays
+  as you taught it is only tested.
 - A whack goes to the first line that has the words or the number, and to a slot that holds one of
   those words, or the line's boast. It leaves alone a tuner who wasn't asked, or lacks the spot.
 - The check behind "can't spare" says yes exactly when the words pointed at still stand, together
-  and in order, in the line that was whacked. Printing its answer is only tested.
+  and in order, in the line that was whacked.
 - A whack is refused as too early, or as pointing at nothing, exactly when that's so.
 - A tuner's verse becomes the earlier one just when a round, `keep`, `teach` or `whack` changes its
   words. The bare label never does, and a new drum has no earlier verses.
@@ -87,7 +90,8 @@ The claims take the rules' meaning from src/rules.stet, which is kept apart from
 - No `undo` changes the rival's verse or earlier verse, the score, the round's number, the kept
   words or the contest's random choices.
 - An `undo` is refused as too early, as having nothing to go back to, or as losing a kept word,
-  exactly when that's so. Refusing it for a repeat is only tested.
+  exactly when that's so. It's only tested that any other `undo` goes through, or is rightly refused
+  for singing a boast twice.
 - A refused `keep`, `teach`, `whack`, `undo` or verdict changes nothing in the contest, not even its
   random choices.
 - A winner can be named exactly when a round has been played on the drum, and gains one point.
