@@ -578,6 +578,28 @@ test "no excuse is made for words that went, a line's number, a refused whack or
     == ["Ivy can't change that without losing the verse, a kept word or a quote."]
 }
 
+// The line that each blow left, with the change in brackets.
+fn blows_in(passages: [Text]) -> List<Text> {
+  passages
+    .filter_map(passage => passage.lines().first_where(row => row.has('[')))
+    .map(row => "{row.trim()}")
+}
+
+test "a whack at one boast leaves the other, when one blow will do" {
+  expect blows_in(reply_to(23, ["", "whack ivy 1"]))
+    == ["Keep this side right up, [for my notes never quit.]"]
+  expect blows_in(reply_to(54, ["", "whack fitz breeze"]))
+    == ["Stand well back and admire, [for I play as I please.]"]
+  expect blows_in(reply_to(41, ["", "whack ivy 1"]))
+    == ["Confess all your leaks, [for your tuning fork lies.]"]
+}
+
+test "a boast from an earlier drum will do for that blow" {
+  replies = replies_to(1, ["", "ivy", "", "whack fitz 2"])
+  expect blows_in(replies[0]).any(row => row.lower_ascii().contains("there's a trophy i'm owed"))
+  expect blows_in(replies[3]) == ["Your rivets must split; [there's a trophy I'm owed.]"]
+}
+
 test "a loser doesn't sing the same boast in lines 2 and 4" {
   verses = verses_in(reply_to(8, ["", "keep rust", "keep medals", "ivy", ""]))
   expect verses.lower_ascii().count("your pan's held with tape") == 1
