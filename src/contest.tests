@@ -1,4 +1,5 @@
 import ./boast { boasts }
+import ./grammar { Slot }
 import ./model
 import ./phrase { Phrase }
 import ./rhyme
@@ -416,10 +417,12 @@ fn check_shedding(start: Contest, seed: Int) {
   }
 }
 
-fn repeats(contest: Contest) -> Int {
-  sung = contest.verse(:fitz).lines().filter_map(line => line.boast())
+fn repeats_in(lines: [Line]) -> Int {
+  sung = lines.filter_map(line => line.boast())
   sung.size - Set.of(sung).size
 }
+
+fn repeats(contest: Contest) -> Int { repeats_in(contest.verse(:fitz).lines()) }
 
 fn open_pairs(verse: Verse) -> List<List<[Size; 2]>> {
   verse.couplets.map(couplet => model.boast_pairs(couplet, (_, _) => true))
@@ -512,6 +515,73 @@ fn check_repeats(start: Contest, seed: Int) {
       else => check_round(edit contest)
     }
   }
+}
+
+// The boasts that a fresh change of Fitz's can't bring in, after these blows on the drum.
+fn stale_boasts(struck: [Stroke]) -> List<Size> {
+  List.filled_by(boasts.size, at => Size(at)).filter(at => boasts[at].voice == :ivy)
+    + struck.filter_map(stroke => stroke.after.choice(stroke.spot).boast)
+}
+
+// The whack may cost more than a fresh change only if that gets rid of the words, or of a repeat.
+fn check_sparing(edit contest: Contest, pointer: Pointer, struck: [Stroke]) -> List<Stroke> {
+  before = copy contest.verse(:fitz)
+  (part, spot) = before.spot_at(pointer) else panic("the spot is there")
+  fresh = model.fresh_lines(before.couplets[part], spot, stale_boasts(struck))
+  strokes = contest.whack([:fitz], pointer) catch _ {
+    expect fresh == []
+    return []
+  }
+
+  (was, now, index) = (before.lines(), contest.verse(:fitz).lines(), 2 * part + spot.line)
+  words = pointer.words_meant()
+  as_good = fresh.filter(line => {
+    (model.has_run(now[index], words) or not model.has_run(line, words))
+      and repeats_in(was[..index] + [line] + was[index + 1..]) <= repeats_in(now)
+  })
+
+  if as_good.is_empty() { return strokes }
+  for at, line in was {
+    if at != index { expect now[at].text() == line.text() }
+  }
+
+  expect (now[index].text(), as_good.has(now[index])) == (now[index].text(), true)
+  if as_good.any(
+    line => Slot.all.all(it => it == spot.slot or line.pick(it) == was[index].pick(it))
+  ) {
+    expect strokes.map(stroke => stroke.spot) == [spot]
+  }
+
+  strokes
+}
+
+fn check_sparing_whacks(start: Contest, seed: Int) {
+  var contest = copy start, rng = random.new(seed)
+  var struck = contest.play_round()
+  for _ in 0..10 {
+    struck += match rng.below(8) {
+      0 => contest.keep(crowding_word(contest, edit rng)) catch _ { [] }
+      1 => contest.keep(any_run(contest, 1, edit rng)[0]) catch _ { [] }
+      2 => contest.play_round()
+      3 | 4 => check_sparing(edit contest, :line(1 + rng.below(4)), struck)
+      else => check_sparing(edit contest, :words(any_run(contest, 2, edit rng)), struck)
+    }
+
+    // A boast has still been struck, though its verse is given up.
+    if rng.chance(0.2) {
+      contest.undo(:fitz) catch _ {}
+    }
+  }
+}
+
+test "a whack costs no line and no blow that a fresh change would spare" (seed: u32) {
+  set_time_limit(120s)
+  check_sparing_whacks(second_drum(seed), seed)
+}
+
+test "nor does a whack beside a taught word" (seed: u32, shape: u8) {
+  set_time_limit(120s)
+  check_sparing_whacks(taught_second_drum(seed, shape), seed)
 }
 
 const other_shapes: List<Text> = [

@@ -88,3 +88,19 @@ pub fn whacked_pairs(couplet: Couplet, spot: Spot, shed: [Text]) -> List<[Size; 
 pub fn fewest_repeats(labels: [[Size; 2]], answers: [[Size; 2]]) -> Int? {
   labels.flat_map(label => answers.map(answer => label.count(boast => answer.has(boast)))).min()
 }
+
+// The lines that could take the place of the spot's own, to obey a whack with the other line as it
+// stands. None brings in a `stale` boast, or a spare wording or retort.
+pub fn fresh_lines(couplet: Couplet, spot: Spot, stale: [Size]) -> List<Line> {
+  (was, other) = (couplet.lines[spot.line], couplet.lines[1 - spot.line])
+  whacked = couplet.choice(spot)
+  sound_lines(was).filter(line => {
+    boast = line.boast() else panic("a sound line has a boast")
+    (if boast == was.boast() { whacked.boast is none } else { not stale.has(boast) })
+      and line.choice(spot.slot).phrase.words != whacked.phrase.words
+      and (line.choice(:body).favor != :last_resort or line.choice(:body) == was.choice(:body))
+      and boast != other.boast()
+      and rhyme.rhymes(line.last_word() else "", other.last_word() else "")
+      and couplet.kept.all(word => line.has_word(word) or other.has_word(word))
+  })
+}
