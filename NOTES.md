@@ -1,12 +1,10 @@
 # Notes
 
 ## Open questions
-- **Should `undo` be refused if the earlier verse lacks a kept word?** Its ticket has the tuner go
-  back regardless, but rule 4 outranks that, so we refuse. That means that a `keep` or `teach` that
-  changed a verse can hardly ever be undone. The tuner could go back and work the word in again
-  instead, but that takes blows.
-- **Should `undo` bring back a repeat that a whack no longer excuses?** By rule 9 we refuse, though
-  the judge may have liked that verse. An `undo` could be made an excuse of its own.
+- **Should a whack at a kept word spare the other line?** A kept word can leave its line only for
+  the other one, and that costs the other line a phrase. A tuner needn't move it, but often does,
+  and nearly always for a taught word. Getting rid of whacked words comes first, so we let that
+  stand, even where a fresh change could have kept both the word and the other line in place.
 
 ## Rules that must always hold
 1. A verse that I'm asked to judge always rhymes and scans.
@@ -24,6 +22,8 @@
     one that I marked falls on a beat.
 11. A taught word is as safe as any kept word, and a refused `teach` leaves no trace.
 12. `undo` never touches the rival's verse or the score, and a refused `undo` leaves no trace.
+13. A whack never costs another line that a fresh change would spare, except to lose whacked words
+    or a repeat.
 
 ## Other rules
 - A round lasts until both tuners have a finished verse. The judge may call for any number of them
@@ -68,9 +68,14 @@
 - A spot is the whole phrase that holds the longest of the words pointed at.
 - A link, such as "for" or "and", is part of its boast. A whack at it drops the boast, and is
   refused if a kept word needs that boast.
-- A whack goes to the first place in the verse where the words stand. It may cost other phrases too,
-  where the rhyme or the meter calls for that, or where they'd repeat the words that were pointed
-  at or another line's boast.
+- A whack goes to the first place in the verse where the words stand.
+- A change is fresh if it brings in no borrowed boast, no spare wording or retort, and no boast that
+  either tuner has already struck on this drum, even in a quotation or a verse that was undone. A
+  line's own boast isn't brought in when it moves or takes another link. In a whack at both, Fitz
+  chooses first, and what he strikes isn't fresh for Ivy.
+- If a fresh change can obey a whack and leave the tuner's other lines word for word, the tuner
+  makes one, and if one blow at the spot does that, it's the only blow. Getting rid of the whacked
+  words, and of repeats, comes first. Any other whack may cost other phrases and lines too.
 - The words pointed at leave their line, as a run in that order, if any verse that changes the spot
   is without them. A kept word needn't move to the other line for that. Otherwise the phrase changes
   around them, and `Ivy can't spare "slowly", and tunes around it.` comes just before the verses,

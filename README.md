@@ -31,7 +31,11 @@ blow at a time, and you judge.
 | `show`, `help`, `quit` | see the verses again, list all this, or leave |
 
 Whacked words leave their line if they can, and otherwise the tuner tells you that they can't be
-spared. Brackets mark what each blow changed. On a terminal the blows land a second or so apart,
+spared. Unless it takes more to lose those words or a repeat, a whack leaves the tuner's other lines
+alone if a fresh change will do, and is a single blow if it can be. A fresh change brings in no
+borrowed boast, no spare wording or retort, and no boast that has been struck on this drum.
+
+Brackets mark what each blow changed. On a terminal the blows land a second or so apart,
 unless you pass `--fast`. `--seed N` plays the same evening again, and this one has the verses
 above:
 
@@ -120,6 +124,8 @@ either check:
   are, using the proved checks of meter, rhyme and label.
 - That no boast stands twice in a verse, unless kept words or a whack leave no other. The same model
   says how few repeats there could be, and so when an `undo` has to be refused for one.
+- That a whack costs no other line, and no second blow, that a fresh change would spare. The same
+  model lists the fresh changes.
 - That a verdict straight after an `undo` prints what it would have without it, and that an `undo`
   that's refused or undone again leaves the rest of the evening as it was.
 - That a tune is sung with the syllables and the beat that were last taught, or in a quotation with

@@ -559,6 +559,7 @@ pub fn Contest.name_winner(edit self, winner: Tuner) {
   @rounds = 0
   @kept = []
   @earlier = [none, none]
+  @mood.heard.begin_drum()
   @label = label.generate(edit @mood.rng)
   @verses = bare_verses(@label)
   @verses[Int(winner.rival())].couplets.push(verse.answer_to(boast, tune))

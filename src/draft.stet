@@ -133,7 +133,8 @@ pub fn topping(verse: Verse, tastes: [Taste], line: LineIndex) -> Draft {
   least
 }
 
-// Returns none if the spot can't change.
+// Returns none if the spot can't change. The tuner makes a fresh change to just that spot, or else
+// to just its line, unless a free hand would do better at losing the whacked words or a repeat.
 pub fn whacking(verse: Verse, tastes: [Taste], part: Size, spot: Spot, words: [Text]) -> Draft? {
   var draft = standing(verse, tastes)
   draft.sketches[part] = try draft.sketches[part].whacking(spot, words)
@@ -143,7 +144,34 @@ pub fn whacking(verse: Verse, tastes: [Taste], part: Size, spot: Spot, words: [T
     for edit sketch in draft.sketches { sketch.taste.steer_clear_of(sketch.couplet, boast) }
   }
 
-  draft.varied()
+  free = draft.varied()
+  whole_line = Slot.all.map(slot => Spot { line: spot.line, slot })
+  for spots in [[spot].list(), whole_line] {
+    sparing = (draft.confined(part, spots) else continue).varied()
+    if sparing.leftovers(part, spot.line, words) <= free.leftovers(part, spot.line, words) {
+      return sparing
+    }
+  }
+
+  free
+}
+
+// Plans a couplet again, as a fresh change to these spots, and lets nothing else in the verse
+// change. Returns none if that can't meet the judge's demands.
+fn Draft.confined(self, part: Size, spots: [Spot]) -> Draft? {
+  var sketches = @sketches
+  for at, edit sketch in sketches {
+    sketch.taste.confine(sketch.couplet, if at == part { spots } else { [] })
+  }
+
+  whacked = sketches[part]
+  sketches[part] = try planned(whacked.couplet, whacked.taste, whacked.first)
+  Draft { sketches }
+}
+
+// Whether a line would still have the whacked words, and then how many boasts would stand twice.
+fn Draft.leftovers(self, part: Size, line: LineIndex, words: [Text]) -> (Bool, Int) {
+  (@sketches[part].end().lines[line].slot_of(words) is not none, @repeats().size)
 }
 
 // Returns the position of the couplet that takes a new kept word, and the draft that follows. The

@@ -7,14 +7,25 @@ import ./rhyme
 import ./verse { Couplet, Line, LineIndex, Spot }
 
 // How many times each of `boasts` has been struck tonight, so that neither tuner grows stale.
-pub type Heard { counts: List<Int> }
+pub type Heard { counts: List<Int>, on_this_drum: Set<Size> = Set() }
 
 pub fn Heard.new() -> Heard { Heard { counts: List.filled(boasts.size, 0) } }
 
-pub fn Heard.note(edit self, boast: Size) { @counts[boast] += 1 }
+pub fn Heard.note(edit self, boast: Size) {
+  @counts[boast] += 1
+  @on_this_drum.add(boast)
+}
+
+pub fn Heard.begin_drum(edit self) { @on_this_drum = Set() }
+
+// Whether a fresh change can bring the boast in: it isn't borrowed, or already struck on this drum.
+fn Heard.is_fresh(self, boast: Size, tuner: Tuner) -> Bool {
+  boasts[boast].voice != tuner.rival() and not @on_this_drum.has(boast)
+}
 
 pub type Taste {
   merits: List<List<List<Int?>>>,      // by line, slot and pick. None if the tuner may not use it
+  is_fresh: List<Bool>,                // for each of `boasts`
   banned: [List<Text>; 2] = [[], []],  // for each line, any words that mustn't stand together in it
 }
 
@@ -54,6 +65,7 @@ pub fn Taste.new(tuner: Tuner, couplet: Couplet, heard: Heard, edit rng: random.
       line.form.choices_in(slot)
         .map(choice => some(merit(line, slot, choice, likings) + rng.below(12)))
     })),
+    is_fresh: List.filled_by(boasts.size, boast => heard.is_fresh(boast, tuner)),
   }
 
   if couplet.lines.all(line => line.boast() is not none) { taste.respect(couplet) }
@@ -115,6 +127,21 @@ pub fn Taste.rule_out(edit self, couplet: Couplet, boast: Size) {
     for slot in Slot.all {
       for pick, choice in line.form.choices_in(slot) {
         if choice.boast == boast { @merits[index][Int(slot)][pick] = none }
+      }
+    }
+  }
+}
+
+// Rules out every change but a fresh one at these spots. A line's own boast isn't brought in, so
+// it may still move or take another link.
+pub fn Taste.confine(edit self, couplet: Couplet, spots: [Spot]) {
+  for index, line in couplet.lines {
+    for slot in Slot.all {
+      for pick, choice in line.form.choices_in(slot) {
+        is_stale = choice.boast is some(boast) and boast != line.boast() and not @is_fresh[boast]
+        is_allowed =
+          spots.has(Spot { line: index, slot }) and not is_stale and choice.favor != :last_resort
+        if pick != line.pick(slot) and not is_allowed { @merits[index][Int(slot)][pick] = none }
       }
     }
   }

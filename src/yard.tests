@@ -600,6 +600,13 @@ test "a boast from an earlier drum will do for that blow" {
   expect blows_in(replies[3]) == ["Your rivets must split; [there's a trophy I'm owed.]"]
 }
 
+// One blow could have given line 2 another boast about the tune.
+test "a kept word may still leave its line for the other, at the cost of that line's boast" {
+  passages = reply_to(2, ["teach ca-LYP-so", "", "whack fitz calypso"])
+  expect verses_in(passages).contains("Keep far from my heat; on 'Calypso' you squeak.")
+  expect excuses_in(passages) == []
+}
+
 test "a loser doesn't sing the same boast in lines 2 and 4" {
   verses = verses_in(reply_to(8, ["", "keep rust", "keep medals", "ivy", ""]))
   expect verses.lower_ascii().count("your pan's held with tape") == 1
@@ -903,7 +910,7 @@ fn couplets_keeping(yard: Yard, word: Text) -> List<Bool> {
 // The verse before this whack has "the" in both couplets, but "you" only in the answer.
 test "a kept word changes couplets only if the verse that comes back lacks it there" {
   (word, taker) = each(("the", [false, true]), ("you", [true, false]))
-  var yard = yard_after(1, ["", "ivy", "", "whack fitz 1", "keep {word}"])
+  var yard = yard_after(78, ["", "ivy", "", "whack fitz 1", "keep {word}"])
   expect couplets_keeping(yard, word) == taker
 
   expect yard.hear("undo fitz")[0] == show.going_back(:fitz)
