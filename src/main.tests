@@ -53,3 +53,15 @@ test "on a terminal the blows land one at a time, unless the judge is in a hurry
     expect becomes_true(1m, () => paced.terminal_output().contains("Ivy sings:"))
   })
 }
+
+test "Enter that's pressed while the blows land doesn't call a round" with scenarios {
+  with_tool(() => {
+    evening = start_command("--seed 1", has_terminal: true)
+    expect becomes_true(1m, () => evening.terminal_output().contains("Judge?"))
+    evening.type_text("\n")
+    expect becomes_true(1m, () => evening.terminal_output().contains("stretches"))
+    evening.type_text("\n\n")
+    expect not becomes_true(2m, () => evening.terminal_output().contains("--- Round 2 ---"))
+    expect evening.terminal_output().count("Judge?") == 2
+  })
+}
