@@ -41,6 +41,11 @@ above:
 
     printf '\nkeep thunder\nwhack ivy 1\nivy\n\nquit\n' | tmp/main --seed 1
 
+When input and output are both a terminal, and `--fast` isn't given, a blank line that you type
+before its prompt is ignored, so pressing Enter while the blows land doesn't call a round. Any other
+line that you type ahead, even `go`, is obeyed in order, and Ctrl-D still ends the evening. With
+`--fast`, or with piped or redirected input or output, every blank line counts.
+
 A tuner won't go back to a verse that lacks a word that you've since had them keep, or that sings a
 boast twice for the sake of a whack that's now past. You're told so, and nothing changes.
 
@@ -141,6 +146,7 @@ either check:
   read.
 - That what's printed matches the blows and the verses. A test follows whole evenings from the text
   alone, and checks the rhyme, meter, label, kept words, tunes, whacks, undos, answers and score.
+- That a blank line typed ahead is ignored just on a paced terminal, and that nothing else is lost.
 - That Fitz's own boasts never say "my tenor" or "your bass", nor Ivy's "my bass" or "your tenor".
 - That the stock's syllables agree with their spelling, and its stresses with each other.
 

@@ -15,24 +15,59 @@ Options is cli.Cli { seed as "--seed N" }
 // Long enough to read a blow before the next one lands.
 const pause = 1200ms
 
-fn print(passages: [Text], is_paced: Bool) {
+// Long enough to collect a line that has already been typed, and too short to notice.
+const glance = 50ms
+
+fn print(passage: Str) { Console.print("{passage}\n") }
+
+fn tell(passages: [Text], is_paced: Bool) {
   for at, passage in passages {
-    is_last = at + 1 == passages.size  // The prompt comes at once.
-    if is_paced and at > 0 and not is_last { _ = tasks.sleep(pause) }
-    Console.print("{passage}\n")
+    if is_paced and at > 0 { _ = tasks.sleep(pause) }
+    print(passage)
   }
+}
+
+// Returns none at the end of the input.
+fn next_line(edit input: io.Reader) -> Text? { (try input.read_line()).utf8_lossy() }
+
+// Returns the first line that's waiting and isn't blank, and drops the blank ones before it. Any
+// later lines are left for the next prompt, or for the shell. So is the end of the input, which the
+// reader remembers.
+fn order_typed_ahead(edit input: io.Reader) -> Text? {
+  loop {
+    waiting = tasks.limit_waits(glance, () => next_line(edit input)) catch e {
+      if e.reason is :busy | :canceled { return none }
+      fail e
+    }
+
+    line = try waiting
+    if not line.is_blank() { return line }
+  }
+}
+
+// A judge who presses Enter to hurry the blows doesn't mean to call a round.
+fn ask(edit input: io.Reader, prompt: Str, drops_early_blanks: Bool) -> Text? {
+  early = if drops_early_blanks { order_typed_ahead(edit input) } else { none }
+  print(prompt)
+  early else next_line(edit input)
 }
 
 fn main() -> u8 {
   options = cli.read<Options>("hammer") catch e { return cli.report(e) }
   var yard = Yard(options.seed else Random.below(Int.max_value())), input = io.stdin()
   is_paced = Terminal.is_terminal(:output) and not options.fast
-  print(yard.open(), is_paced)
+  drops_early_blanks = is_paced and Terminal.is_terminal(:input)
+  var passages = yard.open()
   while not yard.is_closed {
-    line = input.read_line() catch e { return io.report(1, "hammer: {e}") }
-    passages = if line is some(typed) { yard.hear(typed.utf8_lossy()) } else { yard.close() }
-    print(passages, is_paced)
+    prompt = passages.pop() else panic("an open yard ends with a prompt")
+    tell(passages, is_paced)
+    line = ask(edit input, prompt, drops_early_blanks) catch e {
+      return io.report(1, "hammer: {e}")
+    }
+
+    passages = if line is some(typed) { yard.hear(typed) } else { yard.close() }
   }
 
+  tell(passages, is_paced)
   0
 }

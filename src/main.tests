@@ -46,6 +46,7 @@ test "on a terminal the blows land one at a time, unless the judge is in a hurry
   with_tool(() => {
     paced = start_command("--seed 1", has_terminal: true)
     fast = start_command("--seed 1 --fast", has_terminal: true)
+    wait_for_prompt(paced, 1)
     paced.type_text("\n")
     fast.type_text("\n")
     expect becomes_true(1s, () => fast.terminal_output().contains("Ivy sings:"))
