@@ -798,6 +798,20 @@ test "teaching a word again replaces its beat, except in the quotation" {
   expect tunes_sung(yard.contest, :fitz) == ["man-GO"]
 }
 
+test "a word can be kept as it was taught, and keeps its beat" {
+  taught: List<Text> = ["teach ca-LYP-so", "", "ivy"]
+  replies = replies_to(5, taught + ["keep MAN-go", "keep ca-LYP-so", "keep CAL-ypso", ""])
+  expect replies[3] == [no_dent] and replies[4][0] == show.keeping("calypso")
+  expect replies[5] == ["They're already keeping \"calypso\"."]
+  expect replies[6][replies[6].size - 1].contains("'Calypso' shall sing, but your edges all leak.")
+}
+
+test "a word can be whacked as it was taught" {
+  passages = reply_to(125, ["teach ca-LYP-so", "", "whack fitz \"ca-LYP-so\""])
+  expect blows_in(passages) == ["[On 'Calypso' I'm king, but] your drums start to rust."]
+  expect excuses_in(passages) == ["Fitz can't spare \"calypso\", and tunes around it."]
+}
+
 const too_early: Text = "Nobody has struck a blow yet. Press Enter to start the hammers."
 
 test "a tuner goes back to the verse before the last round" {
