@@ -84,3 +84,25 @@ test "the marks around the judge's words make no difference" {
   expect parse("{order} {open}{words}{close}{stop}") == plain
   expect parse("{order} {open}{words}{stop}{close}") == plain
 }
+
+test "nor do hyphens between the letters of a word that's kept or whacked" (breaks: u16) {
+  order = each("keep", "whack", "whack Ivy")
+  words = each("caLYPso", "\"Won't\"", "été", "my pan's a gem", "ivy", "line 12")
+  var marked = ""
+  for at, char in words.char_list() {
+    before = marked.char_list().last() else ' '
+    is_inside = [before, char].all(it => it is 'a'..='z' | 'A'..='Z' | 'é')
+    if is_inside and (breaks >> at) & 1 == 0 { marked.push('-') }
+    marked.push_char(char)
+  }
+
+  expect (marked, parse("{order} {marked}")) == (marked, parse("{order} {words}"))
+}
+
+test "any other hyphen stays" {
+  word = each("-", "-so", "so-", "man--go", "b-52", "1-2", "pan-'s")
+  expect parse("keep {word}") == :keep(word)
+  expect parse("whack {word}") == :whack([:fitz, :ivy], :words([word]))
+}
+
+expect parse(each("ke-ep drum", "wh-ack 1", "undo i-vy", "i-vy", "g-o")) is none
