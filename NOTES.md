@@ -105,4 +105,7 @@
   whack's excuse.
 - Case, quotes, brackets and stops don't matter in an order, except for the capitals that mark a
   taught word's beat. A line of marks alone, such as "?", isn't an order.
+- In the word after `keep`, and in the words that a whack points at, a hyphen between two letters is
+  ignored, whether or not the word was taught. The order prints just what it would without such
+  hyphens, even if they hid a tuner's name, and never changes a taught beat.
 - There are no ties, and no last drum. The evening ends at `quit`, or at the end of the input.

@@ -54,7 +54,8 @@ Put just the one that takes the beat wholly in capitals, unless it's alone, as i
 catch a forgotten hyphen, a syllable may have only one run of vowels (a, e, i, o, u, y), once a
 final "e", "es", "ed" or "ue" is dropped. Beyond that you're trusted: the tuners sing the syllables
 and the beat that you give them, right or wrong. They remember the word all evening, so on a later
-drum `keep calypso` is enough.
+drum `keep calypso` is enough. `keep` and `whack` ignore a hyphen between two letters, so
+`keep ca-LYP-so` does the same, and only `teach` can change the beat.
 
 ## How it works
 The labels, boasts, rhymes and banter are plain text in src/stock/. grammar.stet arranges them into

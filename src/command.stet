@@ -1,4 +1,5 @@
 // What the judge can say.
+import unicode
 import ./boast { Tuner }
 import ./phrase
 import ./tune { Tune }
@@ -24,10 +25,10 @@ pub fn parse(line: Str) -> Command? {
   words = typed.map(word => word.lower_ascii())
   match words.map(word => word[..]) {
     ["go"] => :round
-    ["keep", word] => :keep(word)
+    ["keep", word] => :keep(unhyphenated(word))
     ["teach", _] => :teach(tune.parse(typed[1]))
     ["teach", ..] => :teach(none)
-    ["whack", ..] => parse_whack(words[1..])
+    ["whack", ..] => parse_whack(words[1..].map(word => unhyphenated(word)))
     ["undo", name] => :undo(try Tuner.from_name(name))
     ["show"] => :show
     ["help"] => :help
@@ -39,6 +40,19 @@ pub fn parse(line: Str) -> Command? {
 
 fn with_straight_quotes(line: Str) -> Text {
   line.replace("‘", "'").replace("’", "'").replace("“", "\"").replace("”", "\"")
+}
+
+// Drops each hyphen that's between two letters, so a word can be typed as it was taught.
+fn unhyphenated(word: Str) -> Text {
+  chars = word.char_list()
+  var joined = ""
+  for at, char in chars {
+    is_inner_hyphen = char == '-'
+      and [at - 1, at + 1].all(beside => chars.get(beside) is some(it) and unicode.is_letter(it))
+    if not is_inner_hyphen { joined.push_char(char) }
+  }
+
+  joined
 }
 
 // With no name, the whack is for both tuners.

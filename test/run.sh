@@ -37,6 +37,14 @@ grep -q '^The hammers go quiet. Fitz 60, Ivy 60.' out
 grep -q "'Strengthsstrengthsstrengths' " out
 grep -q '^Mark up to three syllables' out
 
+# A word of a megabyte is kept and whacked as if it had no hyphens.
+long_orders() {
+  word=$(yes "$1" | head -n 350000 | tr -d '\n')la
+  printf '\nkeep %s\nwhack %s\n' "$word" "$word"
+}
+long_orders LA- | "$PROGRAM" --seed 5 > out
+long_orders la | "$PROGRAM" --seed 5 | cmp - out
+
 # A long night of second thoughts, in which each round and whack is undone, and then brought back.
 for _ in $(seq 100); do
   printf '\n\nundo ivy\nundo ivy\nwhack 1\nundo fitz\nundo fitz\nivy\n\nundo ivy\nfitz\n'
