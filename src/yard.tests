@@ -575,7 +575,27 @@ test "no excuse is made for words that went, a line's number, a refused whack or
   expect excuses_in(reply_to(41, ["", "whack ivy up", "whack fitz 2"])) == []
   expect excuses_in(reply_to(1126, ["", "whack ivy do not", "show"])) == []
   expect reply_to(11, ["", "keep wide", "keep pride", "whack ivy for"])[..1]
-    == ["Ivy can't change that without losing the verse, a kept word or a quote."]
+    == [link_refusal(:ivy, "for")]
+}
+
+fn link_refusal(tuner: Tuner, link: Str) -> Text {
+  "{tuner.title} can't change \"{link}\" without its boast, and that boast has to stay."
+}
+
+fn couplet_refusal(tuner: Tuner) -> Text {
+  "{tuner.title} can't change that without losing the verse, a quote or a kept word from that couplet."
+}
+
+test "a whack at a link alone is refused for the sake of its boast" {
+  whacks: List<Text> = ["whack ivy For", "whack ivy overtones", "whack ivy 1", "whack ivy for my"]
+  replies = replies_to(2, ["", "keep blend"] + whacks)
+  expect replies[2] == ["Ivy can't change \"for\" without its boast, and that boast has to stay."]
+  expect replies[3..].all(reply => reply == [couplet_refusal(:ivy)])
+}
+
+test "a whack at a kept word is refused for the sake of its couplet, though the other has it too" {
+  replies = replies_to(28, ["", "ivy", "", "keep drum", "whack fitz drum", "whack fitz 3"])
+  expect replies[4..].all(reply => reply == [couplet_refusal(:fitz)])
 }
 
 // The line that each blow left, with the change in brackets.
