@@ -237,6 +237,27 @@ fn Spectator.find(self, side: Int, aim: Aim) -> (Int, Int)? {
   none
 }
 
+fn link_refusal(tuner: Tuner, link: Str) -> Text {
+  "{tuner.title} can't change \"{link}\" without its boast, and that boast has to stay."
+}
+
+fn couplet_refusal(tuner: Tuner) -> Text {
+  "{tuner.title} can't change that without losing the verse, a quote or a kept word from that couplet."
+}
+
+// What a tuner who has the spot would have to say, to refuse a whack there.
+fn Spectator.refusal(self, tuner: Tuner, aim: Aim) -> Text {
+  (index, at) = @find(Int(tuner), aim) else panic("the tuner has the spot")
+  boasting = boasting_in(@lines[Int(tuner)][index])
+  has_link = boasting.to - boasting.from > boasting.words.size
+  link_at = if boasting.from == 0 { boasting.to - 1 } else { boasting.from }
+  if aim is :word(word) and has_link and at == link_at {
+    link_refusal(tuner, word)
+  } else {
+    couplet_refusal(tuner)
+  }
+}
+
 // Either each tuner who was asked and has the spot changes it, or the judge is told why not.
 fn Spectator.check_whack(self, before: Spectator, named: Tuner?, aim: Aim, reply: Str) {
   if not before.is_sung {
@@ -246,7 +267,7 @@ fn Spectator.check_whack(self, before: Spectator, named: Tuner?, aim: Aim, reply
 
   owing = Tuner.all.filter(t => (named else t) == t and before.find(Int(t), aim) is not none)
   expect reply.starts_with("No such spot") == owing.is_empty()
-  is_refused = owing.any(tuner => reply.starts_with("{tuner.title} can't change that"))
+  is_refused = owing.any(tuner => reply == before.refusal(tuner, aim))
   for tuner in Tuner.all {
     (was, now) = (before.lines[Int(tuner)], @lines[Int(tuner)])
     if is_refused or not owing.has(tuner) {
@@ -465,6 +486,26 @@ test "whack after whack at both tuners lands or is refused, with or without kept
   play(each(0..2), steps)
 }
 
+// With all of its words kept, a boast can hardly go, so most of these whacks are refused.
+test "a whack at any word of a pinned boast, or at its link, is refused for the right reason" (
+  seed: u32,
+  tuner: Tuner,
+  line: u8,
+  is_for_both: Bool,
+) {
+  set_time_limit(120s)
+  var yard = Yard(seed), spectator = Spectator {}
+  spectator.watch(yard.open())
+  for step in [Step.round, :winner(tuner.rival()), :round] { spectator.judge(edit yard, step) }
+
+  words = copy spectator.lines[Int(tuner)][line % 4]
+  boasting = boasting_in(words)
+  for word in boasting.words { spectator.watch(yard.hear("keep {word}")) }
+  for word in words[boasting.from..boasting.to] {
+    spectator.whack(edit yard, if is_for_both { none } else { tuner }, :word(word))
+  }
+}
+
 test "a judge who undoes order after order can't break a verse" {
   set_time_limit(120s)
   var steps = List<TeachingStep>()
@@ -576,14 +617,6 @@ test "no excuse is made for words that went, a line's number, a refused whack or
   expect excuses_in(reply_to(1126, ["", "whack ivy do not", "show"])) == []
   expect reply_to(11, ["", "keep wide", "keep pride", "whack ivy for"])[..1]
     == [link_refusal(:ivy, "for")]
-}
-
-fn link_refusal(tuner: Tuner, link: Str) -> Text {
-  "{tuner.title} can't change \"{link}\" without its boast, and that boast has to stay."
-}
-
-fn couplet_refusal(tuner: Tuner) -> Text {
-  "{tuner.title} can't change that without losing the verse, a quote or a kept word from that couplet."
 }
 
 test "a whack at a link alone is refused for the sake of its boast" {
