@@ -67,7 +67,11 @@
   that sings it as a tune comes first.
 - A spot is the whole phrase that holds the longest of the words pointed at.
 - A link, such as "for" or "and", is part of its boast. A whack at it drops the boast, and is
-  refused if a kept word needs that boast.
+  refused if that boast has to stay. If it pointed at the link alone, the refusal is
+  `Ivy can't change "for" without its boast, and that boast has to stay.` The "when" or "till" that
+  opens some boasts isn't a link.
+- Any other whack that a tuner can't obey is refused with
+  `Fitz can't change that without losing the verse, a quote or a kept word from that couplet.`
 - A whack goes to the first place in the verse where the words stand.
 - A change is fresh if it brings in no borrowed boast, no spare wording or retort, and no boast that
   either tuner has already struck on this drum, even in a quotation or a verse that was undone. A

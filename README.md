@@ -123,8 +123,8 @@ either check:
   checks never stop the program.
 - That a word or a whack is refused only if there's no verse for it. On small grammars, the search
   is compared with trying every line. On the full one, a tuner has to take any word or whack for
-  which the rival's verse would do. NOTES.md gives two cases that are refused all the same: a link
-  whose boast is needed, and a kept word that would have to change couplets.
+  which the rival's verse would do. Two cases are refused all the same, and the tuner says why: a
+  link whose boast is needed, and a kept word that would have to change couplets.
 - That a tuner can't spare words only if no verse that changes the spot is without them, or they're
   a kept word that the other line lacks. A slow model of the full grammar says which verses there
   are, using the proved checks of meter, rhyme and label.

@@ -16,6 +16,7 @@ pub type Refusal =
   | cannot_keep(Text)
   | no_such_spot
   | cannot_whack(Tuner)
+  | cannot_whack_link(Tuner, Text)
   | no_earlier_verse(Tuner)
   | would_lose(Tuner, Text)  // a kept word that the earlier verse lacks
   | would_repeat(Tuner)
@@ -416,6 +417,10 @@ pub fn Contest.whack(edit self, tuners: [Tuner], pointer: Pointer) -> List<Strok
     tuners.has(tuner) and @verse(tuner).spot_at(pointer) is not none
   }
 
+  claim if fails Refusal.cannot_whack_link(tuner, link) {
+    tuners.has(tuner) and @verse(tuner).spot_at(pointer) is not none and pointer == :words([link])
+  }
+
   if not @is_hammered() { fail Refusal.not_hammered_yet }
   if tuners.all(tuner => @verse(tuner).spot_at(pointer) is none) { fail Refusal.no_such_spot }
 
@@ -426,8 +431,14 @@ pub fn Contest.whack(edit self, tuners: [Tuner], pointer: Pointer) -> List<Strok
     }
 
     (part, spot) = @verse(tuner).spot_at(pointer) else continue
-    works[Int(tuner)] =
-      @whack_work(tuner, part, spot, pointer, edit mood) else fail Refusal.cannot_whack(tuner)
+    works[Int(tuner)] = @whack_work(tuner, part, spot, pointer, edit mood) else {
+      line = @verse(tuner).couplets[part].lines[spot.line]
+      if pointer is :words([word]) and line.is_link(spot.slot, word) {
+        fail Refusal.cannot_whack_link(tuner, word)
+      }
+
+      fail Refusal.cannot_whack(tuner)
+    }
   }
 
   @mood = mood

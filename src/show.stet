@@ -45,8 +45,9 @@ pub fn refusal(contest: Contest, reason: Refusal) -> Text {
   match reason {
     :not_hammered_yet => "Nobody has struck a blow yet. Press Enter to start the hammers."
     :no_such_spot => "No such spot. Point at words as they stand in a verse, or at a line's number."
-    :cannot_whack(tuner) =>
-      "{tuner.title} can't change that without losing the verse, a kept word or a quote."
+    :cannot_whack(tuner) => "{tuner.title} can't change that without losing the verse, a quote or a kept word from that couplet."
+    :cannot_whack_link(tuner, link) =>
+      "{tuner.title} can't change {quoted(link)} without its boast, and that boast has to stay."
     :already_kept(word) => "They're already keeping {quoted(word)}."
     :unknown_word(word) =>
       "Neither has a dent for {quoted(word)}. Teach them its beat, as in: teach ca-LYP-so"

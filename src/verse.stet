@@ -58,6 +58,16 @@ pub fn Line.boast_words(self) -> List<Text> {
   Phrase(boasts[@boast() else return []].about(@tune())).words
 }
 
+// Whether this word, where it first stands in the slot, joins the line's boast to the rest of it.
+pub fn Line.is_link(self, slot: Slot, word: Text) -> Bool {
+  (words, boasted) = (@choice(slot).phrase.words, @boast_words())
+  match slot {
+    :front => words == boasted + [word] and not boasted.has(word)
+    :tail => words == [word] + boasted
+    :head | :body | :aside => false
+  }
+}
+
 fn Line.with_tune(self, tune: Tune) -> Line {
   claim rules.stands_as(result, self)
 

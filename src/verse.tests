@@ -109,3 +109,18 @@ test "a couplet that learns a tune stands as it was, and can then take a boast a
   expect couplet.is_finished() and couplet.has_word("mango")
   expect couplet.lines[1].tune() == taught("MAN-go") and couplet.lines[0].tune() is none
 }
+
+test "a word that's in both a boast and its link is the link only if that comes first" {
+  var couplet = from_label(brief_label())
+  put(edit couplet, 0, :front, "your head is so grand, so")
+  put(edit couplet, 1, :front, "my hammer is king, and")
+  expect not couplet.lines[0].is_link(:front, "so") and couplet.lines[1].is_link(:front, "and")
+
+  put(edit couplet, 0, :front, "")
+  put(edit couplet, 0, :tail, ", for I live for the battle")
+  expect couplet.lines[0].is_link(:tail, "for") and not couplet.lines[0].is_link(:tail, "i")
+}
+
+test "a flourish's own first word isn't a link" {
+  expect not finished_couplet().lines[0].is_link(:tail, "when")
+}
