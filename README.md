@@ -35,9 +35,8 @@ spared. Unless it takes more to lose those words or a repeat, a whack leaves the
 alone if a fresh change will do, and is a single blow if it can be. A fresh change brings in no
 borrowed boast, no spare wording or retort, and no boast that has been struck on this drum.
 
-Brackets mark what each blow changed. On a terminal the blows land a second or so apart,
-unless you pass `--fast`. `--seed N` plays the same evening again, and this one has the verses
-above:
+Brackets mark what each blow changed. On a terminal the blows land a second or so apart, unless you
+pass `--fast`. `--seed N` plays the same evening again, and this one has the verses above:
 
     printf '\nkeep thunder\nwhack ivy 1\nivy\n\nquit\n' | tmp/main --seed 1
 
@@ -125,13 +124,14 @@ either check:
   is compared with trying every line. On the full one, a tuner has to take any word or whack for
   which the rival's verse would do. Two cases are refused all the same, and the tuner says why: a
   link whose boast is needed, and a kept word that would have to change couplets.
+- That a refused whack gives the right one of its two reasons.
 - That a tuner can't spare words only if no verse that changes the spot is without them, or they're
   a kept word that the other line lacks. A slow model of the full grammar says which verses there
   are, using the proved checks of meter, rhyme and label.
 - That no boast stands twice in a verse, unless kept words or a whack leave no other. The same model
   says how few repeats there could be, and so when an `undo` has to be refused for one.
-- That a whack costs no other line, and no second blow, that a fresh change would spare. The same
-  model lists the fresh changes.
+- That a whack costs no other line, and no second blow, that a fresh change would spare, except to
+  lose the whacked words or a repeat. The same model lists the fresh changes.
 - That a verdict straight after an `undo` prints what it would have without it, and that an `undo`
   that's refused or undone again leaves the rest of the evening as it was.
 - That a tune is sung with the syllables and the beat that were last taught, or in a quotation with
