@@ -39,7 +39,10 @@ test "a judge who is misheard or too early can try again" with scenarios {
 }
 
 test "a bad option exits with 2" with scenarios {
-  with_tool(() => { expect run_command("--seed many").exit_code == 2 })
+  with_tool(() => {
+    result = run_command("--seed many")
+    expect result.exit_code == 2 and result.stdout == "" and result.stderr.contains("integer")
+  })
 }
 
 test "on a terminal the blows land one at a time, unless the judge is in a hurry" with scenarios {

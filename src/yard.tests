@@ -657,6 +657,7 @@ test "a boast from an earlier drum will do for that blow" {
 test "a kept word may still leave its line for the other, at the cost of that line's boast" {
   passages = reply_to(2, ["teach ca-LYP-so", "", "whack fitz calypso"])
   expect verses_in(passages).contains("Keep far from my heat; on 'Calypso' you squeak.")
+  expect verses_in(passages).contains("Your seals may well crack, and your style is antique.")
   expect excuses_in(passages) == []
 }
 
@@ -1044,4 +1045,68 @@ test "an undo that's refused, or is undone again, leaves the rest of the evening
       expect doubting.hear("undo {tuner.name}") == [show.going_back(tuner)] + plain.hear("show")
     }
   }
+}
+
+test "a word that can't stand beside a kept one is refused, and the kept one bars an undo" {
+  expect replies_to(1, ["", "keep thunder", "keep spoon", "undo ivy", "?"])[2..] == [
+    ["They can't both fit \"spoon\" in beside \"thunder\"."],
+    ["Ivy can't go back without losing \"thunder\"."],
+    ["The tuners look at each other. Type help for what to say."],
+  ]
+}
+
+test "undo after undo swaps a repeat in and out, until a round that both tuners sit out" {
+  pinning: List<Text> = ["", "ivy", "keep slack", "", "keep feet", "whack fitz 4"]
+  replies = replies_to(12, pinning + ["undo fitz", "undo fitz", "undo fitz", "", "undo fitz"])
+  (plain, repeating) = (replies[4].last_items(1), replies[5].last_items(1))
+  expect repeating[0].contains("You left it at home, and your notes have gone slack.")
+  expect replies[6..9]
+    == [plain, repeating, plain].map(verses => ["Fitz goes back to the earlier verse."] + verses)
+  expect replies[9] == [
+    "--- Round 2 ---",
+    "Fitz: \"Next blow would only make her feel bad.\"",
+    "Ivy: \"I shall leave it. Knowing when is the whole craft.\"",
+    plain[0],
+  ]
+  expect replies[10] == [no_repeating]
+}
+
+test "a loser sings a word with its new beat, and quotes it with the old one" {
+  orders: List<Text> = ["teach MAN-go", "go", "Fitz wins.", "teach man-GO", "", "winner ivy"]
+  replies = replies_to(3, orders)
+  expect replies[2][0] == "Fitz takes the drum. Fitz 1, Ivy 0."
+  expect replies[3][..2] == ["The tuners try it over: man-GO.", show.keeping("mango")]
+  expect verses_in(reply_to(3, orders[..5])).ends_with("""
+    Ivy sings:
+        Those seams may well crack, but 'Mango' suits my pan.
+        Keep far from my heat, for each dent is a plan.
+        You won with your story, "On 'Mango' you squeak."
+        That's called a high note, and I win twice a week.
+    """)
+  expect replies[5][0] == "Ivy takes the drum. Fitz 1, Ivy 1."
+}
+
+test "a line whose boast holds a kept word can't be whacked, but the other line can" {
+  orders: List<Text> = ["", "keep “spoon”", "whack line 2", "whack Fitz’s line 1"]
+  replies = replies_to(1, orders)
+  expect replies[1][0] == show.keeping("spoon") and replies[2] == [couplet_refusal(:fitz)]
+  expect blows_in(replies[3]) == ["The liquids explode, [and I'm heard on the moon.]"]
+}
+
+test "a word that only the loser's answer could use is refused" {
+  replies = replies_to(2, ["", "fitz", "keep panyard", ""])
+  expect replies[2] == ["They can't both make \"panyard\" fit this label."]
+  expect replies[3] == replies_to(2, ["", "fitz", ""])[2]
+}
+
+test "two words whose beats come third are both sung" {
+  expect verses_in(reply_to(16, ["teach tri-ni-DAD", "teach ma-ga-ZINE", ""])).ends_with("""
+    Fitz sings:
+        Go read the front page; 'Magazine' shakes my stand.
+        Dispose of your pride; 'Trinidad' rocks my band.
+
+    Ivy sings:
+        Go read the front page; 'Magazine' needs my hand.
+        Dispose of your pride; 'Trinidad' stumps your band.
+    """)
 }
