@@ -1,13 +1,14 @@
 // The contest: a drum, a verse from each tuner, and what the judge can do about them.
 import random
 import ./boast { Tuner }
-import ./draft { Draft, Sketch }
+import ./draft
 import ./label { Label }
 import ./rules
 import ./stroke { Stroke }
-import ./taste { Heard, Taste }
+import ./taste { Heard }
 import ./tune { Tune }
-import ./verse { Blow, Couplet, Line, LineIndex, Pointer, Spot, Verse }
+import ./verse { Couplet, Line, LineIndex, Pointer, Verse }
+import ./work { Mood, Work }
 
 pub type Refusal =
   | not_hammered_yet
@@ -20,22 +21,6 @@ pub type Refusal =
   | no_earlier_verse(Tuner)
   | would_lose(Tuner, Text)  // a kept word that the earlier verse lacks
   | would_repeat(Tuner)
-
-// All that changes when a tuner tries a verse out. An order that may be refused works on a copy.
-data Mood { heard: Heard, rng: random.Rng }
-
-// A taste for each couplet. Only the one for `part` uses up random numbers, so the evening doesn't
-// depend on whether the others are needed.
-fn Mood.tastes(edit self, tuner: Tuner, verse: Verse, part: Size) -> List<Taste> {
-  var tastes = List<Taste>()
-  for at, couplet in verse.couplets {
-    var rng = @rng
-    tastes.push(Taste(tuner, couplet, @heard, edit rng))
-    if at == part { @rng = rng }
-  }
-
-  tastes
-}
 
 // Who won a drum, the position in `boasts` of the one that the loser has to answer, and any tune
 // that it named.
@@ -174,33 +159,6 @@ pub fn Contest.is_hammered(self) -> Bool { @rounds > 0 }
 
 pub fn Contest.drum_number(self) -> Int { @wins[0] + @wins[1] + 1 }
 
-// A tuner's verse after some blows, and those blows as they landed.
-data Work { tuner: Tuner, verse: Verse, strokes: List<Stroke> = [] }
-
-fn Work.hammer(edit self, part: Size, blows: [Blow], edit heard: Heard) {
-  claim rules.is_reworking(@verse, old @verse)
-
-  for blow in blows {
-    before = copy @verse.couplets[part]
-    if not @verse.couplets[part].strike(blow) { panic("a plan has only blows that are allowed") }
-    after = copy @verse.couplets[part]
-    if after.choice(blow.spot).boast is some(boast) { heard.note(boast) }
-    @strokes.push(Stroke { tuner: @tuner, part, spot: blow.spot, before, after })
-  }
-}
-
-// Strikes a draft's blows, beginning with the couplet that the judge's order was about.
-fn Work.follow(edit self, draft: Draft, first: Size, edit heard: Heard) {
-  claim rules.is_reworking(@verse, old @verse)
-
-  @hammer(first, draft.sketches[first].blows, edit heard)
-  for part, sketch in draft.sketches {
-    invariant rules.is_reworking(@verse, old @verse)
-
-    if part != first { @hammer(part, sketch.blows, edit heard) }
-  }
-}
-
 fn Contest.idle(self, tuner: Tuner) -> Work { Work { tuner, verse: @verse(tuner) } }
 
 // Puts both tuners' work on the drums, and returns their blows turn and turn about.
@@ -242,40 +200,12 @@ fn Contest.accept(edit self, works: [Work; 2], kept: List<Text>) -> List<Stroke>
 pub fn Contest.play_round(edit self) -> List<Stroke> {
   claim @rounds == old @rounds + 1 and @kept == old @kept
 
-  fitz = @round_work(:fitz)
-  ivy = @round_work(:ivy)
+  fitz = work.for_round(:fitz, @verse(:fitz), @is_hammered(), edit @mood)
+  ivy = work.for_round(:ivy, @verse(:ivy), @is_hammered(), edit @mood)
   strokes = @accept([fitz, ivy], @kept)
   @rounds += 1
   @just_undid = [false, false]
   strokes
-}
-
-fn Contest.round_work(edit self, tuner: Tuner) -> Work {
-  claim rules.is_reworking(result.verse, @verse(tuner))
-
-  var work = @idle(tuner)
-  drafted = if @is_hammered() {
-    tastes = @mood.tastes(tuner, work.verse, 0)
-    draft.topping(work.verse, tastes, @mood.rng.below(2))
-  } else {
-    @mood.first_draft(tuner, work.verse)
-  }
-
-  work.follow(drafted, 0, edit @mood.heard)
-  work
-}
-
-// The answer is planned as if the blows at the label had already been heard.
-fn Mood.first_draft(edit self, tuner: Tuner, verse: Verse) -> Draft {
-  var heard = copy @heard, sketches = List<Sketch>()
-  for couplet in verse.couplets {
-    sketch = Sketch.of(couplet, Taste(tuner, couplet, heard, edit @rng))
-      else panic("a word is kept only if it can be")
-    for boast in sketch.struck_choices().filter_map(choice => choice.boast) { heard.note(boast) }
-    sketches.push(sketch)
-  }
-
-  Draft { sketches }.varied()
 }
 
 // Has both tuners keep a word, as the name of a tune if it was taught and they need to.
@@ -366,8 +296,10 @@ fn Contest.keep_as_is(edit self, word: Text) -> List<Stroke> {
   }
 
   var mood = @mood
-  fitz = @keep_work(:fitz, word, edit mood) else fail Refusal.cannot_keep(word)
-  ivy = @keep_work(:ivy, word, edit mood) else fail Refusal.cannot_keep(word)
+  fitz = work.for_keep(:fitz, @verse(:fitz), word, @is_hammered(), edit mood)
+    else fail Refusal.cannot_keep(word)
+  ivy = work.for_keep(:ivy, @verse(:ivy), word, @is_hammered(), edit mood)
+    else fail Refusal.cannot_keep(word)
   @mood = mood
   @just_undid = [false, false]
   if @is_hammered() { return @accept([fitz, ivy], @kept + [word]) }
@@ -375,25 +307,6 @@ fn Contest.keep_as_is(edit self, word: Text) -> List<Stroke> {
   @verses = [fitz.verse, ivy.verse]
   @kept.push(word)
   []
-}
-
-fn Contest.keep_work(self, tuner: Tuner, word: Text, edit mood: Mood) -> Work? {
-  claim if result is some(work) {
-    rules.is_reworking(work.verse, @verse(tuner)) and rules.is_keeping(work.verse, word)
-  }
-
-  claim if @is_hammered() and @verse(tuner).has_word(word) { result is not none }
-
-  var work = @idle(tuner), whims = mood
-  (part, drafted) = try draft.keeping(work.verse, whims.tastes(tuner, work.verse, 0), word)
-
-  // A word that's already sung costs no random numbers.
-  if not (@is_hammered() and work.verse.has_word(word)) { mood = whims }
-  work.verse.couplets[part].keep(word)
-
-  // Before the first round, the draft only shows that the word can be kept.
-  if @is_hammered() { work.follow(drafted, part, edit mood.heard) }
-  work
 }
 
 // Demands another whack at a spot, from whichever of these tuners has it.
@@ -431,7 +344,7 @@ pub fn Contest.whack(edit self, tuners: [Tuner], pointer: Pointer) -> List<Strok
     }
 
     (part, spot) = @verse(tuner).spot_at(pointer) else continue
-    works[Int(tuner)] = @whack_work(tuner, part, spot, pointer, edit mood) else {
+    works[Int(tuner)] = work.for_whack(tuner, @verse(tuner), part, spot, pointer, edit mood) else {
       line = @verse(tuner).couplets[part].lines[spot.line]
       if pointer is :words([word]) and line.is_link(spot.slot, word) {
         fail Refusal.cannot_whack_link(tuner, word)
@@ -443,31 +356,6 @@ pub fn Contest.whack(edit self, tuners: [Tuner], pointer: Pointer) -> List<Strok
 
   @mood = mood
   @accept(works, @kept)
-}
-
-fn Contest.whack_work(
-  self,
-  tuner: Tuner,
-  part: Size,
-  spot: Spot,
-  pointer: Pointer,
-  edit mood: Mood,
-) -> Work? {
-  claim if result is some(work) {
-    rules.is_reworking(work.verse, @verse(tuner))
-      and rules.differs_at(work.verse, @verse(tuner), part, spot)
-  }
-
-  var work = @idle(tuner)
-  couplet = @verse(tuner).couplets[part]
-  tastes = mood.tastes(tuner, work.verse, part)
-  drafted = try draft.whacking(work.verse, tastes, part, spot, pointer.words_meant())
-  work.follow(drafted, part, edit mood.heard)
-  if work.verse.couplets[part].choice(spot).phrase.words == couplet.choice(spot).phrase.words {
-    panic("a whack left its spot as it was")
-  }
-
-  work
 }
 
 // Swaps a tuner's verse for the earlier one. It uses up no random numbers.
@@ -512,9 +400,8 @@ pub fn Contest.undo(edit self, tuner: Tuner) {
   }
 
   // A whack's excuse for a repeat outlasts an undo, but not the tuner's next order.
-  var mood = copy @mood
   if not @just_undid[Int(tuner)]
-      and draft.repeats_needlessly(verse, @verse(tuner), mood.tastes(tuner, verse, 0)) {
+      and draft.repeats_needlessly(verse, @verse(tuner), @mood.peek_tastes(tuner, verse)) {
     fail Refusal.would_repeat(tuner)
   }
 

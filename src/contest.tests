@@ -1,9 +1,11 @@
 import ./boast { boasts }
+import ./draft { Sketch }
 import ./grammar { Slot }
 import ./model
 import ./phrase { Phrase }
 import ./rhyme
 import ./samples { boasts_about, label_reading, shapes, taught, texts }
+import ./taste { Taste }
 
 test "a round leaves both verses finished, and the next changes them both" (seed: u32) {
   set_time_limit(120s)
