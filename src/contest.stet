@@ -3,11 +3,12 @@ import random
 import ./boast { Tuner }
 import ./draft
 import ./label { Label }
+import ./quotation
 import ./rules
 import ./stroke { Stroke }
 import ./taste { Heard }
 import ./tune { Tune }
-import ./verse { Couplet, Line, LineIndex, Pointer, Verse }
+import ./verse { LineIndex, Pointer, Verse }
 import ./work { Mood, Work }
 
 pub type Refusal =
@@ -409,19 +410,6 @@ pub fn Contest.undo(edit self, tuner: Tuner) {
   @just_undid[Int(tuner)] = true
 }
 
-// A boast about a tune comes first, then one that has a taught word, and then the one that was
-// drawn.
-fn Contest.line_to_quote(self, couplet: Couplet, drawn: LineIndex) -> Line {
-  (first, other) = (couplet.lines[drawn], couplet.lines[1 - drawn])
-  if first.tune() is not none { return first }
-  if other.tune() is not none { return other }
-  if @boasts_taught_word(other) and not @boasts_taught_word(first) { other } else { first }
-}
-
-fn Contest.boasts_taught_word(self, line: Line) -> Bool {
-  line.boast_words().any(word => @taught.has(word))
-}
-
 // Scores the drum, and rolls in the next, on which the loser will answer one of the winning boasts.
 pub fn Contest.name_winner(edit self, winner: Tuner) {
   // Only finished verses are ever judged.
@@ -449,7 +437,7 @@ pub fn Contest.name_winner(edit self, winner: Tuner) {
 
   if not @is_hammered() { fail Refusal.not_hammered_yet }
   drawn = @mood.rng.below(2)
-  winning_line = @line_to_quote(@verse(winner).couplets[0], drawn)
+  winning_line = quotation.line_to_quote(@verse(winner).couplets[0], drawn, @taught)
   boast = winning_line.boast() else panic("a finished line has a boast")
   tune = winning_line.tune()
   @last_win = proof_only(Win { winner, boast, tune })

@@ -6,6 +6,7 @@ import ./phrase { Phrase }
 import ./rhyme
 import ./samples { boasts_about, label_reading, shapes, taught, texts }
 import ./taste { Taste }
+import ./verse { Line }
 
 test "a round leaves both verses finished, and the next changes them both" (seed: u32) {
   set_time_limit(120s)
