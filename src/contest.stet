@@ -219,10 +219,7 @@ pub fn Contest.keep(edit self, word: Text) -> List<Stroke> {
     succeeds
   }
 
-  @keep_as_is(word) catch refusal {
-    if refusal is :already_kept(_) { fail refusal }
-    @keep_as_tune(@taught.get(word) else fail refusal)
-  }
+  @keep_somehow(word, @taught.get(word)).strokes
 }
 
 // What came of teaching a word. It isn't learned if the tuners could keep it without that.
@@ -238,9 +235,16 @@ pub fn Contest.teach(edit self, tune: Tune) -> Lesson {
     if result.is_learned { @taught.get(tune.word()) == tune } else { @taught == old @taught }
   }
 
-  strokes = @keep_as_is(tune.word()) catch refusal {
+  @keep_somehow(tune.word(), tune)
+}
+
+// Keeps a word as it is if the tuners can, and otherwise as the name of the `fallback` tune.
+fn Contest.keep_somehow(edit self, word: Text, fallback: Tune?) -> Lesson {
+  proved require if fallback is some(tune) { tune.word() == word }
+
+  strokes = @keep_as_is(word) catch refusal {
     if refusal is :already_kept(_) { fail refusal }
-    return Lesson { is_learned: true, strokes: @keep_as_tune(tune) }
+    return Lesson { is_learned: true, strokes: @keep_as_tune(fallback else fail refusal) }
   }
 
   Lesson { is_learned: false, strokes }
