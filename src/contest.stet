@@ -33,11 +33,15 @@ pub type Contest {
   pub readonly rounds: Int = 0,        // on this drum
   pub readonly kept: List<Text> = [],  // on this drum
   pub readonly wins: [Int; 2] = [0, 0],
-  taught: Map<Text, Tune> = Map(),         // all evening, by word
-  earlier: [Verse?; 2] = [none, none],     // each tuner's verse before it last changed
-  just_undid: [Bool; 2] = [false, false],  // whether each tuner's latest order was an undo
+  taught: Map<Text, Tune> = Map(),      // all evening, by word
+  earlier: [Verse?; 2] = [none, none],  // each tuner's verse before it last changed
   mood: Mood,
   last_win: ProofOnly<Win?> = proof_only(none),
+
+  // Whether each tuner's earlier verse may come back even if it has a boast twice. A whack can
+  // excuse that, and the excuse lasts through any undo, until the tuner's next round, keep or
+  // whack.
+  is_repeat_excused: [Bool; 2] = [false, false],
 }
   // Whenever the judge has verses to look at, they're finished, and have the kept words.
   claim if @rounds > 0 {
@@ -104,12 +108,6 @@ pub type Contest {
     }
   }
 
-fn are_ready(verses: [Verse; 2], kept: [Text]) -> Bool {
-  claim result == every verse in verses { rules.is_ready(verse, kept) }
-
-  verses.all(verse => verse.is_finished() and kept.all(word => verse.has_word(word)))
-}
-
 // The judge is never shown a line that has lost half of the warning that's printed on the drum.
 pub proof fn label_survives(contest: Contest, tuner: Tuner, at: LineIndex) {
   require contest.is_hammered()
@@ -162,8 +160,28 @@ pub fn Contest.drum_number(self) -> Int { @wins[0] + @wins[1] + 1 }
 
 fn Contest.idle(self, tuner: Tuner) -> Work { Work { tuner, verse: @verse(tuner) } }
 
-// Puts both tuners' work on the drums, and returns their blows turn and turn about.
-fn Contest.accept(edit self, works: [Work; 2], kept: List<Text>) -> List<Stroke> {
+// The search isn't proved, so its verses are checked before the judge sees them.
+fn checked_verses(works: [Work; 2], kept: [Text]) -> [Verse; 2] {
+  claim every verse in result { rules.is_ready(verse, kept) }
+
+  verses = [works[0].verse, works[1].verse]
+  if not verses.all(verse => verse.is_finished() and kept.all(word => verse.has_word(word))) {
+    panic("a tuner stopped before the verse was finished")
+  }
+
+  verses
+}
+
+// Each verse that's giving way to other words becomes that tuner's earlier one.
+fn remember(edit earlier: [Verse?; 2], outgoing: [Verse; 2], incoming: [Verse; 2]) {
+  for side in 0..2 {
+    if not incoming[side].has_same_words(outgoing[side]) { earlier[side] = outgoing[side] }
+  }
+}
+
+// Puts both tuners' work on the drums. The order was for those who were `asked`, and it ends their
+// excuse for a repeat even if they struck no blow.
+fn Contest.accept(edit self, works: [Work; 2], kept: List<Text>, asked: [Tuner]) {
   proved require every side in 0..2 { rules.is_reworking(works[side].verse, @verses[side]) }
   proved require every work in works {
     every word in kept { rules.is_keeping(work.verse, word) }
@@ -173,27 +191,11 @@ fn Contest.accept(edit self, works: [Work; 2], kept: List<Text>) -> List<Stroke>
   claim @kept == kept and @rounds == old @rounds
   claim every side in 0..2 { identical(@verses[side], works[side].verse) }
 
-  verses = [works[0].verse, works[1].verse]
-  if not are_ready(verses, kept) { panic("a tuner stopped before the verse was finished") }
-  for side in 0..2 {
-    if @is_hammered() and not verses[side].has_same_words(@verses[side]) {
-      @earlier[side] = @verses[side]
-      @just_undid[side] = false
-    }
-  }
-
+  verses = checked_verses(works, kept)
+  if @is_hammered() { remember(edit @earlier, @verses, verses) }
+  for tuner in asked { @is_repeat_excused[Int(tuner)] = false }
   @verses = verses
   @kept = kept
-
-  leader = @mood.rng.below(2)
-  var strokes = List<Stroke>()
-  for turn in 0..max(works[0].strokes.size, works[1].strokes.size) {
-    for side in [leader, 1 - leader] {
-      if works[side].strokes.get(turn) is some(stroke) { strokes.push(stroke) }
-    }
-  }
-
-  strokes
 }
 
 // In the first round each tuner beats the label into a verse. In each later one, they drop a boast
@@ -203,10 +205,9 @@ pub fn Contest.play_round(edit self) -> List<Stroke> {
 
   fitz = work.for_round(:fitz, @verse(:fitz), @is_hammered(), edit @mood)
   ivy = work.for_round(:ivy, @verse(:ivy), @is_hammered(), edit @mood)
-  strokes = @accept([fitz, ivy], @kept)
+  @accept([fitz, ivy], @kept, asked: Tuner.all)
   @rounds += 1
-  @just_undid = [false, false]
-  strokes
+  work.turn_about([fitz, ivy], edit @mood.rng)
 }
 
 // Has both tuners keep a word, as the name of a tune if it was taught and they need to.
@@ -306,12 +307,14 @@ fn Contest.keep_as_is(edit self, word: Text) -> List<Stroke> {
   ivy = work.for_keep(:ivy, @verse(:ivy), word, @is_hammered(), edit mood)
     else fail Refusal.cannot_keep(word)
   @mood = mood
-  @just_undid = [false, false]
-  if @is_hammered() { return @accept([fitz, ivy], @kept + [word]) }
+  if not @is_hammered() {
+    @verses = [fitz.verse, ivy.verse]
+    @kept.push(word)
+    return []
+  }
 
-  @verses = [fitz.verse, ivy.verse]
-  @kept.push(word)
-  []
+  @accept([fitz, ivy], @kept + [word], asked: Tuner.all)
+  work.turn_about([fitz, ivy], edit @mood.rng)
 }
 
 // Demands another whack at a spot, from whichever of these tuners has it.
@@ -340,7 +343,8 @@ pub fn Contest.whack(edit self, tuners: [Tuner], pointer: Pointer) -> List<Strok
   }
 
   if not @is_hammered() { fail Refusal.not_hammered_yet }
-  if tuners.all(tuner => @verse(tuner).spot_at(pointer) is none) { fail Refusal.no_such_spot }
+  asked = tuners.filter(tuner => @verse(tuner).spot_at(pointer) is not none)
+  if asked.is_empty() { fail Refusal.no_such_spot }
 
   var works = [@idle(:fitz), @idle(:ivy)], mood = @mood
   for at, tuner in tuners {
@@ -360,7 +364,8 @@ pub fn Contest.whack(edit self, tuners: [Tuner], pointer: Pointer) -> List<Strok
   }
 
   @mood = mood
-  @accept(works, @kept)
+  @accept(works, @kept, asked)
+  work.turn_about(works, edit @mood.rng)
 }
 
 // Swaps a tuner's verse for the earlier one. It uses up no random numbers.
@@ -387,8 +392,8 @@ pub fn Contest.undo(edit self, tuner: Tuner) {
   claim (fails Refusal.would_lose(_, _)) == loses_word
 
   // The verse that was just given up is never refused for a repeat.
-  claim if succeeds { @just_undid[side] }
-  claim if (old @just_undid)[side] and earlier is not none and not loses_word { succeeds }
+  claim if succeeds { @is_repeat_excused[side] }
+  claim if (old @is_repeat_excused)[side] and earlier is not none and not loses_word { succeeds }
 
   if not @is_hammered() { fail Refusal.not_hammered_yet }
   var verse = @earlier[Int(tuner)] else fail Refusal.no_earlier_verse(tuner)
@@ -404,14 +409,13 @@ pub fn Contest.undo(edit self, tuner: Tuner) {
     verse.take_over(word, @verse(tuner))
   }
 
-  // A whack's excuse for a repeat outlasts an undo, but not the tuner's next order.
-  if not @just_undid[Int(tuner)]
+  if not @is_repeat_excused[Int(tuner)]
       and draft.repeats_needlessly(verse, @verse(tuner), @mood.peek_tastes(tuner, verse)) {
     fail Refusal.would_repeat(tuner)
   }
 
   @earlier[Int(tuner)] = replace(edit @verses[Int(tuner)], verse)
-  @just_undid[Int(tuner)] = true
+  @is_repeat_excused[Int(tuner)] = true
 }
 
 // Scores the drum, and rolls in the next, on which the loser will answer one of the winning boasts.

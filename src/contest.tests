@@ -640,7 +640,7 @@ fn forced_repeats(earlier: Verse, now: Verse) -> Int? {
 
 // A refusal is judged by the verse that an excused undo would have brought back.
 fn check_undo(edit contest: Contest, is_excused: Bool) -> Bool {
-  var excused = Contest { ..contest, just_undid: [true, true] }
+  var excused = Contest { ..contest, is_repeat_excused: [true, true] }
   excused.undo(:fitz) catch _ { return false }
   is_needless = repeats(excused) > 0
     and repeats(excused) != forced_repeats(excused.verse(:fitz), contest.verse(:fitz))

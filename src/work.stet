@@ -142,3 +142,16 @@ pub fn for_whack(
 
   work
 }
+
+// Both tuners' blows as the judge hears them: turn and turn about, and either may lead.
+pub fn turn_about(works: [Work; 2], edit rng: random.Rng) -> List<Stroke> {
+  leader = rng.below(2)
+  var strokes = List<Stroke>()
+  for turn in 0..max(works[0].strokes.size, works[1].strokes.size) {
+    for side in [leader, 1 - leader] {
+      if works[side].strokes.get(turn) is some(stroke) { strokes.push(stroke) }
+    }
+  }
+
+  strokes
+}
