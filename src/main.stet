@@ -57,17 +57,14 @@ fn main() -> u8 {
   var yard = Yard(options.seed else Random.below(Int.max_value())), input = io.stdin()
   is_paced = Terminal.is_terminal(:output) and not options.fast
   drops_early_blanks = is_paced and Terminal.is_terminal(:input)
-  var passages = yard.open()
+  tell(yard.open(), is_paced)
   while not yard.is_closed {
-    prompt = passages.pop() else panic("an open yard ends with a prompt")
-    tell(passages, is_paced)
-    line = ask(edit input, prompt, drops_early_blanks) catch e {
+    line = ask(edit input, yard.prompt(), drops_early_blanks) catch e {
       return io.report(1, "hammer: {e}")
     }
 
-    passages = if line is some(typed) { yard.hear(typed) } else { yard.close() }
+    tell(if line is some(typed) { yard.hear(typed) } else { yard.close() }, is_paced)
   }
 
-  tell(passages, is_paced)
   0
 }

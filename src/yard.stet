@@ -20,7 +20,10 @@ pub fn Yard.new(seed: Int) -> Yard {
   Yard { contest: Contest(seed), banter: Banter(edit rng), rng }
 }
 
-pub fn Yard.open(edit self) -> List<Text> { [show.welcome] + @roll_in() + [show.prompt(@contest)] }
+pub fn Yard.open(edit self) -> List<Text> { [show.welcome] + @roll_in() }
+
+// What to ask the judge next, for as long as the yard is open.
+pub fn Yard.prompt(self) -> Text { show.prompt(@contest) }
 
 pub fn Yard.close(edit self) -> List<Text> {
   @is_closed = true
@@ -28,10 +31,8 @@ pub fn Yard.close(edit self) -> List<Text> {
 }
 
 pub fn Yard.hear(edit self, line: Str) -> List<Text> {
-  order = command.parse(line) else return [show.not_understood, show.prompt(@contest)]
-  var passages = @obey(order) catch refusal { [show.refusal(@contest, refusal)] }
-  if not @is_closed { passages.push(show.prompt(@contest)) }
-  passages
+  order = command.parse(line) else return [show.not_understood]
+  @obey(order) catch refusal { [show.refusal(@contest, refusal)] }
 }
 
 fn Yard.obey(edit self, order: Command) -> List<Text> {

@@ -300,7 +300,8 @@ fn Spectator.check_excuses(self, before: Spectator, aim: Aim, passages: [Text]) 
     }
   }
 
-  expect excuses_in(passages) == owed and passages[..passages.size - 2].ends_with(owed)
+  expect excuses_in(passages) == owed
+  if not owed.is_empty() { expect passages.ends_with(owed + [verses_in(passages)]) }
 }
 
 fn excuses_in(passages: [Text]) -> List<Text> {
@@ -351,8 +352,7 @@ fn Spectator.call_round(edit self, edit yard: Yard) {
 // Just the named tuner goes back, with no blow or remark, or the judge is told why not. A slow
 // model in contest.tests says which repeats may come back.
 fn Spectator.undo(edit self, edit yard: Yard, tuner: Tuner) {
-  passages = yard.hear("undo {tuner.name}")
-  reply = passages[..passages.size - 1]
+  reply = yard.hear("undo {tuner.name}")
   if not @is_sung {
     expect reply == [too_early]
     return
@@ -369,7 +369,7 @@ fn Spectator.undo(edit self, edit yard: Yard, tuner: Tuner) {
     expect repeats_in(earlier) > 0
   } else {
     expect reply == ["{tuner.title} goes back to the earlier verse.", yard.hear("show")[0]]
-    @watch(passages)
+    @watch(reply)
   }
 }
 
@@ -411,10 +411,10 @@ test "whatever the judge asks for, the printed evening keeps the rules" (
   play(seed, [Step.round] + steps)
 }
 
-// A refusal is one passage and the prompt. With nothing kept, a taught word is never refused.
+// A refusal is one passage. With nothing kept, a taught word is never refused.
 fn Spectator.chalk(edit self, edit yard: Yard, order: Str, word: Str) {
   passages = yard.hear(order)
-  if not passages.has(show.keeping(word)) { expect passages.size == 2 }
+  if not passages.has(show.keeping(word)) { expect passages.size == 1 }
   if @kept.is_empty() and (order.starts_with("teach") or @stresses.has(word)) {
     expect passages.has(show.keeping(word))
   }
@@ -536,6 +536,16 @@ test "any line at all gets an answer, and no control character is echoed" (
   for line in [command, "keep {rest}", "keep \u{1b}{rest}", "whack {rest}", "teach {rest}"] {
     passages = yard.hear(line)
     expect not passages.is_empty() and passages.all(passage => not passage.has(0x1b))
+    expect not yard.prompt().has(0x1b)
+  }
+}
+
+test "the prompt offers a verdict just when there are verses to judge" {
+  var yard = Yard(1)
+  for (order, can_judge) in [("keep thunder", false), ("", true), ("?", true), ("ivy", false)] {
+    _ = yard.hear(order)
+    expect yard.prompt().starts_with("Judge? (")
+      and yard.prompt().contains("fitz | ivy") == can_judge
   }
 }
 
@@ -581,8 +591,13 @@ fn reply_to(seed: Int, orders: [Text]) -> List<Text> {
   passages
 }
 
-// The verses come last, but for the prompt.
-fn verses_in(passages: [Text]) -> Text { passages[passages.size - 2] }
+// The passage that has the label and the verses, which ends a reply.
+fn verses_in(passages: [Text]) -> Text {
+  [verses] = passages.filter(passage => passage.starts_with("The label said"))
+    else panic("the reply should show the verses once")
+  expect passages.last() == verses
+  verses
+}
 
 test "a whacked word goes, though the rest of its line has to change too" {
   passages = reply_to(58, ["", "whack fitz seals"])
@@ -592,7 +607,8 @@ test "a whacked word goes, though the rest of its line has to change too" {
 
 test "a tuner who can't spare the whacked words says so, just before the verses" {
   passages = reply_to(41, ["", "whack ivy slowly"])
-  expect passages[passages.size - 3] == "Ivy can't spare \"slowly\", and tunes around it."
+  excuse: Text = "Ivy can't spare \"slowly\", and tunes around it."
+  expect passages.ends_with([excuse, verses_in(passages)])
   expect verses_in(passages).contains("Open ears slowly; your head's twice its size.")
 
   expect excuses_in(reply_to(13, ["", "whack drop"])) == [
@@ -615,7 +631,7 @@ test "no excuse is made for words that went, a line's number, a refused whack or
   expect excuses_in(reply_to(41, ["", "whack ivy up"])) == []
   expect excuses_in(reply_to(41, ["", "whack ivy up", "whack fitz 2"])) == []
   expect excuses_in(reply_to(1126, ["", "whack ivy do not", "show"])) == []
-  expect reply_to(11, ["", "keep wide", "keep pride", "whack ivy for"])[..1]
+  expect reply_to(11, ["", "keep wide", "keep pride", "whack ivy for"])
     == [link_refusal(:ivy, "for")]
 }
 
@@ -671,11 +687,11 @@ test "Fitz doesn't mock the bass of a rival who tunes tenors" {
   expect not fitz.lower_ascii().contains("your bass")
 }
 
-// What's printed for each of these orders, without the prompts.
+// What's printed for each of these orders.
 fn replies_to(seed: Int, orders: [Text]) -> List<List<Text>> {
   var yard = Yard(seed)
   _ = yard.open()
-  orders.map(order => yard.hear(order).filter(passage => not passage.starts_with("Judge?")))
+  orders.map(order => yard.hear(order))
 }
 
 const no_dent: Text =
@@ -857,7 +873,7 @@ test "a word can be kept as it was taught, and keeps its beat" {
   replies = replies_to(5, taught + ["keep MAN-go", "keep ca-LYP-so", "keep CAL-ypso", ""])
   expect replies[3] == [no_dent] and replies[4][0] == show.keeping("calypso")
   expect replies[5] == ["They're already keeping \"calypso\"."]
-  expect replies[6][replies[6].size - 1].contains("'Calypso' shall sing, but your edges all leak.")
+  expect verses_in(replies[6]).contains("'Calypso' shall sing, but your edges all leak.")
 }
 
 test "a word can be whacked as it was taught" {
@@ -920,12 +936,12 @@ test "an undo that's too early or badly put leaves no trace, and help says how t
 test "a whack can be undone, but only by the tuner who took it" {
   replies = replies_to(41, ["", "whack ivy 1", "undo fitz", "Undo \"Ivy\"."])
   expect replies[2] == ["Fitz has no earlier verse on this drum."]
-  expect replies[3] == ["Ivy goes back to the earlier verse."] + replies[0].last_items(1)
+  expect replies[3] == ["Ivy goes back to the earlier verse.", verses_in(replies[0])]
 }
 
 test "a loser's answer comes back too" {
   replies = replies_to(5, ["", "ivy", "", "whack fitz 4", "undo fitz"])
-  expect replies[4] == ["Fitz goes back to the earlier verse."] + replies[2].last_items(1)
+  expect replies[4] == ["Fitz goes back to the earlier verse.", verses_in(replies[2])]
   expect replies[4][1].contains("They wept for the drum, and your tuning fork lies.")
 }
 
@@ -938,7 +954,7 @@ test "a new drum has no earlier verses" {
 
 test "a verdict after an undo prints what it would have without it" {
   replies = replies_to(7, ["", "", "undo fitz", "undo ivy", "ivy"])
-  expect replies[3] == ["Ivy goes back to the earlier verse."] + replies[0].last_items(1)
+  expect replies[3] == ["Ivy goes back to the earlier verse.", verses_in(replies[0])]
   expect replies[4] == replies_to(7, ["", "", "ivy"])[2]
 }
 
@@ -1039,10 +1055,11 @@ test "an undo that's refused, or is undone again, leaves the rest of the evening
   var plain = yard_after(seed, ["", "ivy", ""]), doubting = copy plain
   for (step, tuner) in steps {
     order = order_for(step, plain.contest)
-    expect doubting.hear(order) == plain.hear(order)
+    expect doubting.hear(order) == plain.hear(order) and doubting.prompt() == plain.prompt()
 
     if doubting.hear("undo {tuner.name}")[0] == show.going_back(tuner) {
       expect doubting.hear("undo {tuner.name}") == [show.going_back(tuner)] + plain.hear("show")
+      expect doubting.prompt() == plain.prompt()
     }
   }
 }
@@ -1058,15 +1075,15 @@ test "a word that can't stand beside a kept one is refused, and the kept one bar
 test "undo after undo swaps a repeat in and out, until a round that both tuners sit out" {
   pinning: List<Text> = ["", "ivy", "keep slack", "", "keep feet", "whack fitz 4"]
   replies = replies_to(12, pinning + ["undo fitz", "undo fitz", "undo fitz", "", "undo fitz"])
-  (plain, repeating) = (replies[4].last_items(1), replies[5].last_items(1))
-  expect repeating[0].contains("You left it at home, and your notes have gone slack.")
+  (plain, repeating) = (verses_in(replies[4]), verses_in(replies[5]))
+  expect repeating.contains("You left it at home, and your notes have gone slack.")
   expect replies[6..9]
-    == [plain, repeating, plain].map(verses => ["Fitz goes back to the earlier verse."] + verses)
+    == [plain, repeating, plain].map(verses => [show.going_back(:fitz), verses].list())
   expect replies[9] == [
     "--- Round 2 ---",
     "Fitz: \"Next blow would only make her feel bad.\"",
     "Ivy: \"I shall leave it. Knowing when is the whole craft.\"",
-    plain[0],
+    plain,
   ]
   expect replies[10] == [no_repeating]
 }
@@ -1076,7 +1093,7 @@ test "a loser sings a word with its new beat, and quotes it with the old one" {
   replies = replies_to(3, orders)
   expect replies[2][0] == "Fitz takes the drum. Fitz 1, Ivy 0."
   expect replies[3][..2] == ["The tuners try it over: man-GO.", show.keeping("mango")]
-  expect verses_in(reply_to(3, orders[..5])).ends_with("""
+  expect verses_in(replies[4]).ends_with("""
     Ivy sings:
         Those seams may well crack, but 'Mango' suits my pan.
         Keep far from my heat, for each dent is a plan.
