@@ -48,7 +48,9 @@ pub fn Form.with_tune(self, tune: Tune) -> Form {
 
   var choices = @choices
   for slot in [Slot.front, Slot.tail] { choices[Int(slot)] += boast_choices(@role, slot, tune) }
-  if tune.beat == 2 and @role is :warning(warning) {
+
+  // Some warnings have no wording that ends on a beat, apart from their spares.
+  if tune.must_follow_a_beat() and @role is :warning(warning) {
     for marked in warning.spares { choices[Int(Slot.body)].push_unique(last_resort(marked)) }
   }
 

@@ -47,7 +47,7 @@ pub fn Stroke.begins_answer(self) -> Bool { @before.lines.all(line => line.words
 // Whether the blow works in one of the rival's own boasts, other than to quote it in an answer.
 pub fn Stroke.borrows_boast(self) -> Bool {
   boast = @after.choice(@spot).boast else return false
-  is_quote = @part == 1 and @spot.line == 0
+  is_quote = @after.lines[@spot.line].form.role is :quotation
   boasts[boast].voice == @tuner.rival() and not is_quote
 }
 

@@ -32,6 +32,10 @@ fn is_syllable(letters: Str) -> Bool {
 // In the form in which words are compared.
 pub fn Tune.word(self) -> Text { @syllables.join("") }
 
+// Only two light syllables fit between beats. A word such as tri-ni-DAD brings both of them, so in
+// the middle of a line it has to come straight after a beat.
+pub fn Tune.must_follow_a_beat(self) -> Bool { @beat == 2 }
+
 // As the tuners try it over, with only the beat in capitals.
 pub fn Tune.sounded_out(self) -> Text {
   var parts = @syllables

@@ -325,7 +325,8 @@ pub fn Verse.spot_at(self, pointer: Pointer) -> (Size, Spot)? {
   none
 }
 
-// Whether the words that the judge pointed at in an earlier verse are still in that line.
+// Whether the words that the judge pointed at in an earlier verse are still in that line. A line's
+// number points at no words.
 pub fn Verse.still_has(self, pointer: Pointer, was: Verse) -> Bool {
   require @couplets.size == was.couplets.size
 
@@ -334,6 +335,7 @@ pub fn Verse.still_has(self, pointer: Pointer, was: Verse) -> Bool {
       and was.spot_at(pointer) is some((part, spot))
       and rules.has_run(@couplets[part].lines[spot.line], words))
 
+  :words(words) = pointer else return false
   (part, spot) = was.spot_at(pointer) else return false
-  @couplets[part].lines[spot.line].slot_of(pointer.words_meant()) is not none
+  @couplets[part].lines[spot.line].slot_of(words) is not none
 }
