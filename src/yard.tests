@@ -5,24 +5,24 @@ import ./phrase { Phrase, words_of }
 import ./rhyme
 import ./samples { shapes }
 
-// A judge's words are picked from what's on the drums, so that most of them land. A whack that
-// names no tuner is for both.
+// One order from the judge. Words are picked from what's on the drums, so that most of them land.
 type Step =
   | round
   | keep(u8)
-  | whack(Tuner?, u8)
+  | teach(u8)          // one of `lessons`
+  | recall(u8)         // keeps one of `lessons`, which may have been taught
+  | whack(Tuner?, u8)  // for both tuners, if it names neither
   | whack_line(Tuner?, u8)
   | undo(Tuner)
   | winner(Tuner)
-
-// `recall` asks them to keep a word that they may have been taught.
-type TeachingStep = teach(u8) | recall(u8) | round | winner(Tuner) | other(Step)
 
 // There are few words, so that they're often taught again with another beat.
 const lessons: List<Text> = [
   "fire", "FI-re", "MAN-go", "man-GO", "CAR-ni-val", "car-NI-val", "car-ni-VAL", "pan-YARD",
   "spoon",
 ]
+
+fn lesson_word(which: u8) -> Text { any_of(lessons, which).replace("-", "").lower_ascii() }
 
 // The crowd has heard all of the stock's boasts before. A ~ in one stands for any word.
 data Saying { boast: List<Text>, retort: List<Text> }
@@ -373,11 +373,24 @@ fn Spectator.undo(edit self, edit yard: Yard, tuner: Tuner) {
   }
 }
 
+// A refusal is one passage. With nothing kept, a taught word is never refused.
+fn Spectator.chalk(edit self, edit yard: Yard, order: Str, word: Str) {
+  passages = yard.hear(order)
+  if not passages.has(show.keeping(word)) { expect passages.size == 1 }
+  if @kept.is_empty() and (order.starts_with("teach") or @stresses.has(word)) {
+    expect passages.has(show.keeping(word))
+  }
+
+  @watch(passages)
+}
+
 fn Spectator.judge(edit self, edit yard: Yard, step: Step) {
   either = @words(0) + @words(1)
   match step {
     :round => @call_round(edit yard)
     :keep(which) => @watch(yard.hear("keep {any_of(either, which)}"))
+    :teach(which) => @chalk(edit yard, "teach {any_of(lessons, which)}", lesson_word(which))
+    :recall(which) => @chalk(edit yard, "keep {lesson_word(which)}", lesson_word(which))
     :whack(some(tuner), which) => @whack(edit yard, tuner, :word(any_of(@words(Int(tuner)), which)))
     :whack(none, which) => @whack(edit yard, none, :word(any_of(either, which)))
     :whack_line(named, which) => @whack(edit yard, named, :line(which % 4 + 1))
@@ -403,68 +416,38 @@ fn play(seed: Int, steps: [Step]) {
   for step in steps { spectator.judge(edit yard, step) }
 }
 
+// Taught words soon crowd a drum, so this test goes without them.
+type UntaughtStep = Step where it is not :teach(_) | :recall(_)
+
 test "whatever the judge asks for, the printed evening keeps the rules" (
   seed: u32,
-  steps: [Step; 10],
+  steps: [UntaughtStep; 10],
 ) {
   set_time_limit(120s)
   play(seed, [Step.round] + steps)
 }
 
-// A refusal is one passage. With nothing kept, a taught word is never refused.
-fn Spectator.chalk(edit self, edit yard: Yard, order: Str, word: Str) {
-  passages = yard.hear(order)
-  if not passages.has(show.keeping(word)) { expect passages.size == 1 }
-  if @kept.is_empty() and (order.starts_with("teach") or @stresses.has(word)) {
-    expect passages.has(show.keeping(word))
-  }
-
-  @watch(passages)
-  @look(edit yard)
-}
-
-fn play_teaching(seed: Int, steps: [TeachingStep]) {
-  var yard = Yard(seed), spectator = Spectator {}
-  spectator.watch(yard.open())
-  for step in steps {
-    match step {
-      :teach(which) | :recall(which) => {
-        typed = any_of(lessons, which)
-        word = typed.replace("-", "").lower_ascii()
-        spectator.chalk(
-          edit yard,
-          if step is :teach(_) { "teach {typed}" } else { "keep {word}" },
-          word,
-        )
-      }
-      :round => spectator.judge(edit yard, :round)
-      :winner(tuner) => spectator.judge(edit yard, :winner(tuner))
-      :other(other) => spectator.judge(edit yard, other)
-    }
-  }
-}
-
 test "whatever the judge teaches, the printed evening keeps the rules" (
   seed: u32,
   first: u8,
-  steps: [TeachingStep; 10],
+  steps: [Step; 19],
 ) {
   set_time_limit(120s)
-  play_teaching(seed, [TeachingStep.teach(first), TeachingStep.round] + steps)
+  play(seed, [Step.teach(first), Step.round] + steps)
 }
 
 test "a word that's taught anew on drum after drum is sung, whacked and quoted by the rules" {
   set_time_limit(120s)
   seed = each(0..2)
-  var steps = List<TeachingStep>()
+  var steps = List<Step>()
   for drum in 0..lessons.size {
     if (drum + seed) % 2 == 0 { steps.push(:round) }
     steps += [:teach(u8(drum)), :round, :recall(u8(drum + 7))]
-    for line in 0..4 { steps.push(:other(:whack_line(none, u8(line)))) }
+    for line in 0..4 { steps.push(:whack_line(none, u8(line))) }
     steps.push(:winner(Tuner.all[drum / 2 % 2]))
   }
 
-  play_teaching(seed, steps)
+  play(seed, steps)
 }
 
 test "a judge who keeps word after word can't break a verse" {
@@ -508,24 +491,22 @@ test "a whack at any word of a pinned boast, or at its link, is refused for the 
 
 test "a judge who undoes order after order can't break a verse" {
   set_time_limit(120s)
-  var steps = List<TeachingStep>()
+  var steps = List<Step>()
   for drum in 0..5 {
     which = u8(drum * 7)
-    orders: List<TeachingStep> = [
+    orders: List<Step> = [
       :round,
-      :other(:whack_line(none, which)),
-      :other(:keep(which)),
+      :whack_line(none, which),
+      :keep(which),
       :round,
       :teach(which),
-      :other(:whack(none, which)),
+      :whack(none, which),
       :winner(:ivy),
     ]
-    for order in orders {
-      steps += [order, :other(:undo(:fitz)), :other(:undo(Tuner.all[drum % 2]))]
-    }
+    for order in orders { steps += [order, :undo(:fitz), :undo(Tuner.all[drum % 2])] }
   }
 
-  play_teaching(each(0..3), steps)
+  play(each(0..3), steps)
 }
 
 test "any line at all gets an answer, and no control character is echoed" (
@@ -1040,6 +1021,8 @@ fn order_for(step: Step, contest: Contest) -> Text {
   match step {
     :round => ""
     :keep(which) => "keep {any_of(sung, which)}"
+    :teach(which) => "teach {any_of(lessons, which)}"
+    :recall(which) => "keep {lesson_word(which)}"
     :whack(named, which) => "whack {named?.name else ""} {any_of(sung, which)}"
     :whack_line(named, which) => "whack {named?.name else ""} {which % 4 + 1}"
     :undo(tuner) => "undo {tuner.name}"
@@ -1049,7 +1032,7 @@ fn order_for(step: Step, contest: Contest) -> Text {
 
 test "an undo that's refused, or is undone again, leaves the rest of the evening as it was" (
   seed: u32,
-  steps: [(Step, Tuner); 8],
+  steps: [(Step, Tuner); 11],
 ) {
   set_time_limit(120s)
   var plain = yard_after(seed, ["", "ivy", ""]), doubting = copy plain
