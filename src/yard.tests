@@ -1,6 +1,9 @@
 // Plays whole evenings, and holds the tuners to the rules by nothing but what's printed.
 import ./boast { boasts }
 import ./ear { Named }
+import ./evening {
+  Evening, blows_in, couplet_refusal, excuses_in, link_refusal, sung_by, too_early, verses_in,
+}
 import ./phrase { Phrase, words_of }
 import ./rhyme
 import ./samples { shapes }
@@ -237,14 +240,6 @@ fn Spectator.find(self, side: Int, aim: Aim) -> (Int, Int)? {
   none
 }
 
-fn link_refusal(tuner: Tuner, link: Str) -> Text {
-  "{tuner.title} can't change \"{link}\" without its boast, and that boast has to stay."
-}
-
-fn couplet_refusal(tuner: Tuner) -> Text {
-  "{tuner.title} can't change that without losing the verse, a quote or a kept word from that couplet."
-}
-
 // What a tuner who has the spot would have to say, to refuse a whack there.
 fn Spectator.refusal(self, tuner: Tuner, aim: Aim) -> Text {
   (index, at) = @find(Int(tuner), aim) else panic("the tuner has the spot")
@@ -302,10 +297,6 @@ fn Spectator.check_excuses(self, before: Spectator, aim: Aim, passages: [Text]) 
 
   expect excuses_in(passages) == owed
   if not owed.is_empty() { expect passages.ends_with(owed + [verses_in(passages)]) }
-}
-
-fn excuses_in(passages: [Text]) -> List<Text> {
-  passages.filter(passage => passage.contains("can't spare"))
 }
 
 fn Spectator.whack(edit self, edit yard: Yard, named: Tuner?, aim: Aim) {
@@ -565,114 +556,85 @@ test "a detour keeps the rules at every blow" {
   expect spectator.kept.has("will")
 }
 
-// What's printed for the last of these orders.
-fn reply_to(seed: Int, orders: [Text]) -> List<Text> {
-  var yard = Yard(seed), passages = yard.open()
-  for order in orders { passages = yard.hear(order) }
-  passages
-}
-
-// The passage that has the label and the verses, which ends a reply.
-fn verses_in(passages: [Text]) -> Text {
-  [verses] = passages.filter(passage => passage.starts_with("The label said"))
-    else panic("the reply should show the verses once")
-  expect passages.last() == verses
-  verses
-}
-
 test "a whacked word goes, though the rest of its line has to change too" {
-  passages = reply_to(58, ["", "whack fitz seals"])
-  fitz = verses_in(passages).split_text("\n\n")[1]
+  passages = Evening(58, ["", "whack fitz seals"]).last_reply()
+  fitz = sung_by(:fitz, verses_in(passages))
   expect not words_of(fitz).has("seals") and excuses_in(passages) == []
 }
 
 test "a tuner who can't spare the whacked words says so, just before the verses" {
-  passages = reply_to(41, ["", "whack ivy slowly"])
+  passages = Evening(41, ["", "whack ivy slowly"]).last_reply()
   excuse: Text = "Ivy can't spare \"slowly\", and tunes around it."
   expect passages.ends_with([excuse, verses_in(passages)])
   expect verses_in(passages).contains("Open ears slowly; your head's twice its size.")
 
-  expect excuses_in(reply_to(13, ["", "whack drop"])) == [
+  expect excuses_in(Evening(13, ["", "whack drop"]).last_reply()) == [
     "Fitz can't spare \"drop\", and tunes around it.",
     "Ivy can't spare \"drop\", and tunes around it.",
   ]
-  expect excuses_in(reply_to(13, ["", "keep drop", "whack fitz drop"]))
+  expect excuses_in(Evening(13, ["", "keep drop", "whack fitz drop"]).last_reply())
     == ["Fitz can't spare \"drop\", and tunes around it."]
-  expect excuses_in(reply_to(1126, ["", "whack Ivy \"Do  NOT\""]))
+  expect excuses_in(Evening(1126, ["", "whack Ivy \"Do  NOT\""]).last_reply())
     == ["Ivy can't spare \"do not\", and tunes around it."]
 }
 
 test "a kept word needn't move to the other line for a whack" {
-  passages = reply_to(9, ["", "keep of", "whack fitz of"])
+  passages = Evening(9, ["", "keep of", "whack fitz of"]).last_reply()
   expect excuses_in(passages) == ["Fitz can't spare \"of\", and tunes around it."]
   expect verses_in(passages).contains("Try to keep upright; my hammer means trouble.")
 }
 
 test "no excuse is made for words that went, a line's number, a refused whack or show" {
-  expect excuses_in(reply_to(41, ["", "whack ivy up"])) == []
-  expect excuses_in(reply_to(41, ["", "whack ivy up", "whack fitz 2"])) == []
-  expect excuses_in(reply_to(1126, ["", "whack ivy do not", "show"])) == []
-  expect reply_to(11, ["", "keep wide", "keep pride", "whack ivy for"])
+  expect excuses_in(Evening(41, ["", "whack ivy up"]).last_reply()) == []
+  expect excuses_in(Evening(41, ["", "whack ivy up", "whack fitz 2"]).last_reply()) == []
+  expect excuses_in(Evening(1126, ["", "whack ivy do not", "show"]).last_reply()) == []
+  expect Evening(11, ["", "keep wide", "keep pride", "whack ivy for"]).last_reply()
     == [link_refusal(:ivy, "for")]
 }
 
 test "a whack at a link alone is refused for the sake of its boast" {
   whacks: List<Text> = ["whack ivy For", "whack ivy overtones", "whack ivy 1", "whack ivy for my"]
-  replies = replies_to(2, ["", "keep blend"] + whacks)
+  replies = Evening(2, ["", "keep blend"] + whacks).replies
   expect replies[2] == ["Ivy can't change \"for\" without its boast, and that boast has to stay."]
   expect replies[3..].all(reply => reply == [couplet_refusal(:ivy)])
 }
 
 test "a whack at a kept word is refused for the sake of its couplet, though the other has it too" {
-  replies = replies_to(28, ["", "ivy", "", "keep drum", "whack fitz drum", "whack fitz 3"])
+  replies = Evening(28, ["", "ivy", "", "keep drum", "whack fitz drum", "whack fitz 3"]).replies
   expect replies[4..].all(reply => reply == [couplet_refusal(:fitz)])
 }
 
-// The line that each blow left, with the change in brackets.
-fn blows_in(passages: [Text]) -> List<Text> {
-  passages
-    .filter_map(passage => passage.lines().first_where(row => row.has('[')))
-    .map(row => "{row.trim()}")
-}
-
 test "a whack at one boast leaves the other, when one blow will do" {
-  expect blows_in(reply_to(23, ["", "whack ivy 1"]))
+  expect blows_in(Evening(23, ["", "whack ivy 1"]).last_reply())
     == ["Keep this side right up, [for my notes never quit.]"]
-  expect blows_in(reply_to(54, ["", "whack fitz breeze"]))
+  expect blows_in(Evening(54, ["", "whack fitz breeze"]).last_reply())
     == ["Stand well back and admire, [for I play as I please.]"]
-  expect blows_in(reply_to(41, ["", "whack ivy 1"]))
+  expect blows_in(Evening(41, ["", "whack ivy 1"]).last_reply())
     == ["Confess all your leaks, [for your tuning fork lies.]"]
 }
 
 test "a boast from an earlier drum will do for that blow" {
-  replies = replies_to(1, ["", "ivy", "", "whack fitz 2"])
+  replies = Evening(1, ["", "ivy", "", "whack fitz 2"]).replies
   expect blows_in(replies[0]).any(row => row.lower_ascii().contains("there's a trophy i'm owed"))
   expect blows_in(replies[3]) == ["Your rivets must split; [there's a trophy I'm owed.]"]
 }
 
 // One blow could have given line 2 another boast about the tune.
 test "a kept word may still leave its line for the other, at the cost of that line's boast" {
-  passages = reply_to(2, ["teach ca-LYP-so", "", "whack fitz calypso"])
+  passages = Evening(2, ["teach ca-LYP-so", "", "whack fitz calypso"]).last_reply()
   expect verses_in(passages).contains("Keep far from my heat; on 'Calypso' you squeak.")
   expect verses_in(passages).contains("Your seals may well crack, and your style is antique.")
   expect excuses_in(passages) == []
 }
 
 test "a loser doesn't sing the same boast in lines 2 and 4" {
-  verses = verses_in(reply_to(8, ["", "keep rust", "keep medals", "ivy", ""]))
+  verses = Evening(8, ["", "keep rust", "keep medals", "ivy", ""]).verses()
   expect verses.lower_ascii().count("your pan's held with tape") == 1
 }
 
 test "Fitz doesn't mock the bass of a rival who tunes tenors" {
-  fitz = verses_in(reply_to(1, [""])).split_text("\n\n")[1]
+  fitz = sung_by(:fitz, Evening(1, [""]).verses())
   expect not fitz.lower_ascii().contains("your bass")
-}
-
-// What's printed for each of these orders.
-fn replies_to(seed: Int, orders: [Text]) -> List<List<Text>> {
-  var yard = Yard(seed)
-  _ = yard.open()
-  orders.map(order => yard.hear(order))
 }
 
 const no_dent: Text =
@@ -682,7 +644,7 @@ const mark_up: Text =
   "Mark up to three syllables, with the beat in capitals, as in: teach ca-LYP-so"
 
 test "a word that keep doesn't know can be taught, as help says" {
-  replies = replies_to(1, ["keep mango", "help", "teach MAN-go", "show"])
+  replies = Evening(1, ["keep mango", "help", "teach MAN-go", "show"]).replies
   expect replies[0] == [no_dent]
   expect replies[1][0].lines()[1..3] == [
     "keep WORD         both must keep this word, from a verse or your own head",
@@ -698,7 +660,7 @@ test "a word that keep doesn't know can be taught, as help says" {
 }
 
 test "a taught word is already kept" {
-  expect replies_to(2, ["teach love", "keep love", "teach LOVE", "whack love"]) == [
+  expect Evening(2, ["teach love", "keep love", "teach LOVE", "whack love"]).replies == [
     [
       "The tuners try it over: LOVE.",
       "You chalk \"love\" on both drums. It has to stay.",
@@ -709,7 +671,7 @@ test "a taught word is already kept" {
     ["Nobody has struck a blow yet. Press Enter to start the hammers."],
   ]
 
-  expect replies_to(3, ["Teach \"To-BA-go\".", "teach TO-ba-go", "teach tobago", "show"]) == [
+  expect Evening(3, ["Teach \"To-BA-go\".", "teach TO-ba-go", "teach tobago", "show"]).replies == [
     [
       "The tuners try it over: to-BA-go.",
       "You chalk \"tobago\" on both drums. It has to stay.",
@@ -737,18 +699,18 @@ test "a badly marked word is refused, and leaves no trace" {
     "sweet MAN-go",
     "loooooooong",
   )
-  expect replies_to(4, ["teach {word}", "keep mango", ""])
-    == [[mark_up], [no_dent]] + replies_to(4, [""])
+  expect Evening(4, ["teach {word}", "keep mango", ""]).replies
+    == [[mark_up], [no_dent]] + Evening(4, [""]).replies
 }
 
 test "a word that they could keep anyway is just kept, whatever beat it's given" {
-  replies = replies_to(1, ["", "teach thun-DER", "teach THUN-der"])
-  expect replies == replies_to(1, ["", "keep thunder", "keep thunder"])
+  replies = Evening(1, ["", "teach thun-DER", "teach THUN-der"]).replies
+  expect replies == Evening(1, ["", "keep thunder", "keep thunder"]).replies
   expect replies[1][0] == "You chalk \"thunder\" on both drums. It has to stay."
 }
 
 test "a word can be taught on a later drum" {
-  expect replies_to(5, ["", "ivy", "teach u-NIQUE", "show"])[2..] == [
+  expect Evening(5, ["", "ivy", "teach u-NIQUE", "show"]).replies[2..] == [
     [
       "The tuners try it over: u-NIQUE.",
       "You chalk \"unique\" on both drums. It has to stay.",
@@ -759,26 +721,26 @@ test "a word can be taught on a later drum" {
 }
 
 test "a word that's taught after a round is worked in at once, as the name of a tune" {
-  passages = reply_to(1, ["", "teach MAN-go"])
+  passages = Evening(1, ["", "teach MAN-go"]).last_reply()
   expect passages[..2] == ["The tuners try it over: MAN-go.", show.keeping("mango")]
-  expect verses_in(passages).split_text("\n\n")[1..].all(sung => sung.contains("'Mango' "))
+  expect Tuner.all.all(tuner => sung_by(tuner, verses_in(passages)).contains("'Mango' "))
 }
 
 test "a word of the stock that they can't both fit is sung as a tune" {
-  expect reply_to(1, ["keep thunder", "keep spoon"])[0].starts_with("They can't both")
-  expect verses_in(reply_to(1, ["keep thunder", "teach spoon", ""])).count("'Spoon' ") == 2
+  expect Evening(1, ["keep thunder", "keep spoon"]).last_reply()[0].starts_with("They can't both")
+  expect Evening(1, ["keep thunder", "teach spoon", ""]).verses().count("'Spoon' ") == 2
 
-  expect reply_to(1, ["", "ivy", "keep panyard"])[0].starts_with("They can't both")
-  expect verses_in(reply_to(1, ["", "ivy", "teach PAN-yard", ""])).count("'Panyard' ") >= 2
+  expect Evening(1, ["", "ivy", "keep panyard"]).last_reply()[0].starts_with("They can't both")
+  expect Evening(1, ["", "ivy", "teach PAN-yard", ""]).verses().count("'Panyard' ") >= 2
 }
 
 test "a word with no verse gets only keep's refusal, and leaves no trace" {
   crowding: List<Text> = each(["teach love", "teach SO-ca"], ["teach love", "teach SO-ca", ""])
   later: List<Text> = ["", "whack 1", "ivy", "keep mango", ""]
-  var replies = replies_to(1, crowding + ["teach MAN-go"] + later)
+  var replies = Evening(1, crowding + ["teach MAN-go"] + later).replies
   expect replies.remove(crowding.size)
     == ["They can't both fit \"mango\" in beside \"love\", \"soca\"."]
-  expect replies == replies_to(1, crowding + later) and replies[replies.size - 2] == [no_dent]
+  expect replies == Evening(1, crowding + later).replies and replies[replies.size - 2] == [no_dent]
 }
 
 // The tunes that one tuner's lines name, leaving out any quotation.
@@ -787,14 +749,8 @@ fn tunes_sung(contest: Contest, tuner: Tuner) -> List<Text> {
   Set.of(lines.filter_map(line => line.tune()?.sounded_out())).keys()
 }
 
-fn yard_after(seed: Int, orders: [Text]) -> Yard {
-  var yard = Yard(seed)
-  for order in orders { _ = yard.hear(order) }
-  yard
-}
-
 test "a taught word is kept for one drum, and remembered all evening" {
-  var yard = yard_after(each(0..3), ["teach MAN-go", "", "ivy", "", "whack 1", "", "fitz", ""])
+  var yard = Evening(each(0..3), ["teach MAN-go", "", "ivy", "", "whack 1", "", "fitz", ""]).yard
   expect yard.contest.kept == [] and Tuner.all.all(tuner => tunes_sung(yard.contest, tuner) == [])
 
   expect yard.hear("keep mango")[0] == show.keeping("mango")
@@ -803,7 +759,7 @@ test "a taught word is kept for one drum, and remembered all evening" {
 }
 
 test "a remembered word that doesn't fit is refused like any other, and keeps its beat" {
-  var yard = yard_after(1, ["teach MAN-go", "", "ivy", "teach love", "teach SO-ca"])
+  var yard = Evening(1, ["teach MAN-go", "", "ivy", "teach love", "teach SO-ca"]).yard
   expect yard.hear(each("keep mango", "teach man-GO"))[0]
     == "They can't both fit \"mango\" in beside \"love\", \"soca\"."
 
@@ -813,20 +769,20 @@ test "a remembered word that doesn't fit is refused like any other, and keeps it
 
 test "a remembered word of the stock is sung as a tune only if it can't be kept plainly" {
   taught: List<Text> = ["keep thunder", "teach spoon", "", "ivy"]
-  plain = yard_after(1, taught + [each("keep spoon", "teach spoon"), ""])
+  plain = Evening(1, taught + [each("keep spoon", "teach spoon"), ""]).yard
   expect plain.contest.kept == ["spoon"] and tunes_sung(plain.contest, :ivy) == []
 
-  crowded = yard_after(1, taught + ["keep thunder", "keep spoon", ""])
+  crowded = Evening(1, taught + ["keep thunder", "keep spoon", ""]).yard
   expect tunes_sung(crowded.contest, :ivy) == ["SPOON"]
 }
 
 test "the loser quotes the boast about the winner's tune" {
-  yard = yard_after(each(0..2), ["teach {each(shapes)}", "", "ivy", ""])
+  yard = Evening(each(0..2), ["teach {each(shapes)}", "", "ivy", ""]).yard
   expect yard.contest.verse(:fitz).lines()[2].tune() is not none
 }
 
 test "the loser quotes a boast that has a taught word, even if it's sung plainly" {
-  var yard = yard_after(1, ["keep thunder"])
+  var yard = Evening(1, ["keep thunder"]).yard
   expect yard.hear("teach spoon")[0] == "The tuners try it over: SPOON."
 
   for order in ["", "ivy", "keep spoon"] { _ = yard.hear(order) }
@@ -836,7 +792,7 @@ test "the loser quotes a boast that has a taught word, even if it's sung plainly
 }
 
 test "teaching a word again replaces its beat, except in the quotation" {
-  var yard = yard_after(each(0..3), ["teach MAN-go", "", "ivy"])
+  var yard = Evening(each(0..3), ["teach MAN-go", "", "ivy"]).yard
   if each(false, true) { _ = yard.hear("") }
   expect yard.hear("teach man-GO")[0] == "The tuners try it over: man-GO."
 
@@ -851,22 +807,20 @@ test "teaching a word again replaces its beat, except in the quotation" {
 
 test "a word can be kept as it was taught, and keeps its beat" {
   taught: List<Text> = ["teach ca-LYP-so", "", "ivy"]
-  replies = replies_to(5, taught + ["keep MAN-go", "keep ca-LYP-so", "keep CAL-ypso", ""])
+  replies = Evening(5, taught + ["keep MAN-go", "keep ca-LYP-so", "keep CAL-ypso", ""]).replies
   expect replies[3] == [no_dent] and replies[4][0] == show.keeping("calypso")
   expect replies[5] == ["They're already keeping \"calypso\"."]
   expect verses_in(replies[6]).contains("'Calypso' shall sing, but your edges all leak.")
 }
 
 test "a word can be whacked as it was taught" {
-  passages = reply_to(125, ["teach ca-LYP-so", "", "whack fitz \"ca-LYP-so\""])
+  passages = Evening(125, ["teach ca-LYP-so", "", "whack fitz \"ca-LYP-so\""]).last_reply()
   expect blows_in(passages) == ["[On 'Calypso' I'm king, but] your drums start to rust."]
   expect excuses_in(passages) == ["Fitz can't spare \"calypso\", and tunes around it."]
 }
 
-const too_early: Text = "Nobody has struck a blow yet. Press Enter to start the hammers."
-
 test "a tuner goes back to the verse before the last round" {
-  replies = replies_to(1, ["", "", "undo ivy", "show"])
+  replies = Evening(1, ["", "", "undo ivy", "show"]).replies
   expect replies[2] == ["Ivy goes back to the earlier verse."] + replies[3]
   expect replies[3] == [
     """
@@ -884,7 +838,7 @@ test "a tuner goes back to the verse before the last round" {
 }
 
 test "a second undo brings back the verse that was given up" {
-  replies = replies_to(2, ["", "", "", "whack fitz zebra", "show", "undo fitz", "undo fitz"])
+  replies = Evening(2, ["", "", "", "whack fitz zebra", "show", "undo fitz", "undo fitz"]).replies
   expect replies[5] == [
     "Fitz goes back to the earlier verse.",
     """
@@ -904,10 +858,10 @@ test "a second undo brings back the verse that was given up" {
 
 test "an undo that's too early or badly put leaves no trace, and help says how to put it" {
   replies =
-    replies_to(3, ["undo ivy", "", "undo ivy", "undo", "undo both", "undo ivy 1", "", "help"])
+    Evening(3, ["undo ivy", "", "undo ivy", "undo", "undo both", "undo ivy 1", "", "help"]).replies
   expect replies[0] == [too_early] and replies[2] == ["Ivy has no earlier verse on this drum."]
   expect replies[3..6].all(reply => reply == [show.not_understood])
-  expect [replies[1], replies[6]] == replies_to(3, ["", ""])
+  expect [replies[1], replies[6]] == Evening(3, ["", ""]).replies
   expect replies[7][0].lines()[6..8] == [
     "undo NAME         have a tuner go back to the verse before this one",
     "fitz, or ivy      name the winner, and roll in the next drum",
@@ -915,57 +869,60 @@ test "an undo that's too early or badly put leaves no trace, and help says how t
 }
 
 test "a whack can be undone, but only by the tuner who took it" {
-  replies = replies_to(41, ["", "whack ivy 1", "undo fitz", "Undo \"Ivy\"."])
+  replies = Evening(41, ["", "whack ivy 1", "undo fitz", "Undo \"Ivy\"."]).replies
   expect replies[2] == ["Fitz has no earlier verse on this drum."]
   expect replies[3] == ["Ivy goes back to the earlier verse.", verses_in(replies[0])]
 }
 
 test "a loser's answer comes back too" {
-  replies = replies_to(5, ["", "ivy", "", "whack fitz 4", "undo fitz"])
+  replies = Evening(5, ["", "ivy", "", "whack fitz 4", "undo fitz"]).replies
   expect replies[4] == ["Fitz goes back to the earlier verse.", verses_in(replies[2])]
   expect replies[4][1].contains("They wept for the drum, and your tuning fork lies.")
 }
 
 test "a new drum has no earlier verses" {
-  replies = replies_to(13, ["", "", "fitz", "undo fitz", "", "undo fitz", "undo ivy"])
+  replies = Evening(13, ["", "", "fitz", "undo fitz", "", "undo fitz", "undo ivy"]).replies
   expect replies[3] == [too_early]
     and replies[5..]
       == [["Fitz has no earlier verse on this drum."], ["Ivy has no earlier verse on this drum."]]
 }
 
 test "a verdict after an undo prints what it would have without it" {
-  replies = replies_to(7, ["", "", "undo fitz", "undo ivy", "ivy"])
+  replies = Evening(7, ["", "", "undo fitz", "undo ivy", "ivy"]).replies
   expect replies[3] == ["Ivy goes back to the earlier verse.", verses_in(replies[0])]
-  expect replies[4] == replies_to(7, ["", "", "ivy"])[2]
+  expect replies[4] == Evening(7, ["", "", "ivy"]).replies[2]
 }
 
 test "the round's number stays, and later orders go by the verse that came back" {
   undone: List<Text> = ["", "", "undo ivy"]
-  expect reply_to(1, undone + [""])[0] == "--- Round 3 ---"
-  expect reply_to(1, undone + ["whack ivy code"])[0].starts_with("No such spot")
-  expect not verses_in(reply_to(1, undone + ["whack ivy tears"])).contains("tears")
+  expect Evening(1, undone + [""]).last_reply()[0] == "--- Round 3 ---"
+  expect Evening(1, undone + ["whack ivy code"]).last_reply()[0].starts_with("No such spot")
+  expect not Evening(1, undone + ["whack ivy tears"]).verses().contains("tears")
 
-  answer = verses_in(reply_to(1, undone + ["ivy", ""]))
+  answer = Evening(1, undone + ["ivy", ""]).verses()
   expect answer.contains("\"Your head's twice its size.\"")
     or answer.contains("\"I bring tears to their eyes.\"")
 }
 
 test "a tuner won't go back to a verse that lacks a kept or taught word, and that leaves no trace" {
   (order, word) = each(("keep thunder", "thunder"), ("teach MAN-go", "mango"))
-  var replies = replies_to(1, ["", "keep leaks", "{order}", "undo ivy", "show", "", "undo ivy"])
+  var replies =
+    Evening(1, ["", "keep leaks", "{order}", "undo ivy", "show", "", "undo ivy"]).replies
   expect replies.remove(3) == ["Ivy can't go back without losing \"{word}\"."]
-  expect replies == replies_to(1, ["", "keep leaks", "{order}", "show", "", "undo ivy"])
+  expect replies == Evening(1, ["", "keep leaks", "{order}", "show", "", "undo ivy"]).replies
   expect replies[5][0] == "Ivy goes back to the earlier verse."
 }
 
 test "keeping a word that a tuner already sings isn't a change" {
-  expect reply_to(1, ["", "keep leaks", "undo ivy"])[0] == "Ivy has no earlier verse on this drum."
-  expect verses_in(reply_to(1, ["", "", "keep leaks", "undo ivy"])).contains("twice its size")
+  expect Evening(1, ["", "keep leaks", "undo ivy"]).last_reply()[0]
+    == "Ivy has no earlier verse on this drum."
+  expect Evening(1, ["", "", "keep leaks", "undo ivy"]).verses().contains("twice its size")
 }
 
 test "a word that was kept since is safe in the verse that comes back" {
-  passages = reply_to(41, ["", "whack ivy 1", "keep leaks", "undo ivy", "whack ivy leaks"])
-  expect verses_in(passages).split_text("\n\n")[2].contains("leaks")
+  passages =
+    Evening(41, ["", "whack ivy 1", "keep leaks", "undo ivy", "whack ivy leaks"]).last_reply()
+  expect sung_by(:ivy, verses_in(passages)).contains("leaks")
 }
 
 fn couplets_keeping(yard: Yard, word: Text) -> List<Bool> {
@@ -975,7 +932,7 @@ fn couplets_keeping(yard: Yard, word: Text) -> List<Bool> {
 // The verse before this whack has "the" in both couplets, but "you" only in the answer.
 test "a kept word changes couplets only if the verse that comes back lacks it there" {
   (word, taker) = each(("the", [false, true]), ("you", [true, false]))
-  var yard = yard_after(78, ["", "ivy", "", "whack fitz 1", "keep {word}"])
+  var yard = Evening(78, ["", "ivy", "", "whack fitz 1", "keep {word}"]).yard
   expect couplets_keeping(yard, word) == taker
 
   expect yard.hear("undo fitz")[0] == show.going_back(:fitz)
@@ -986,7 +943,7 @@ test "a kept word changes couplets only if the verse that comes back lacks it th
 }
 
 test "a tuner who goes back still knows a tune that was taught since" {
-  var yard = yard_after(6, ["", "ivy", "", "", "teach PAN-yard"])
+  var yard = Evening(6, ["", "ivy", "", "", "teach PAN-yard"]).yard
   expect yard.hear("undo fitz")[0] == show.going_back(:fitz)
   expect yard.contest.verse(:fitz).couplets.all(couplet => couplet.could_name_tune())
 }
@@ -998,21 +955,21 @@ const no_repeating: Text = "Fitz can't go back without singing a boast twice."
 
 test "a repeat comes back while its whack still excuses it" {
   meanwhile = each("show", "whack ivy 1", "undo ivy", "keep banana", "whack fitz 3")
-  passages = reply_to(12, forcing_a_repeat + ["undo fitz", "{meanwhile}", "undo fitz"])
+  passages = Evening(12, forcing_a_repeat + ["undo fitz", "{meanwhile}", "undo fitz"]).last_reply()
   expect passages[0] == "Fitz goes back to the earlier verse."
-  expect verses_in(passages).split_text("\n\n")[1].count("notes have gone slack") == 2
+  expect sung_by(:fitz, verses_in(passages)).count("notes have gone slack") == 2
 }
 
 test "a repeat doesn't come back after the tuner's next round, keep or whack" {
   since: List<Text> = each([""], ["keep heat"], ["whack fitz 2"], ["undo fitz", "keep heat"])
-  var replies = replies_to(12, forcing_a_repeat + since + ["undo fitz", "show", ""])
+  var replies = Evening(12, forcing_a_repeat + since + ["undo fitz", "show", ""]).replies
   expect replies.remove(replies.size - 3) == [no_repeating]
-  expect replies == replies_to(12, forcing_a_repeat + since + ["show", ""])
+  expect replies == Evening(12, forcing_a_repeat + since + ["show", ""]).replies
 }
 
 test "nor after a round that the tuner sits out" {
   pinning: List<Text> = ["", "ivy", "keep slack", "", "keep feet", "whack fitz 4", "undo fitz"]
-  replies = replies_to(12, pinning + ["", "undo fitz"])
+  replies = Evening(12, pinning + ["", "undo fitz"]).replies
   expect replies[7][1].starts_with("Fitz: ") and replies[8] == [no_repeating]
 }
 
@@ -1035,7 +992,7 @@ test "an undo that's refused, or is undone again, leaves the rest of the evening
   steps: [(Step, Tuner); 11],
 ) {
   set_time_limit(120s)
-  var plain = yard_after(seed, ["", "ivy", ""]), doubting = copy plain
+  var plain = Evening(seed, ["", "ivy", ""]).yard, doubting = copy plain
   for (step, tuner) in steps {
     order = order_for(step, plain.contest)
     expect doubting.hear(order) == plain.hear(order) and doubting.prompt() == plain.prompt()
@@ -1048,7 +1005,7 @@ test "an undo that's refused, or is undone again, leaves the rest of the evening
 }
 
 test "a word that can't stand beside a kept one is refused, and the kept one bars an undo" {
-  expect replies_to(1, ["", "keep thunder", "keep spoon", "undo ivy", "?"])[2..] == [
+  expect Evening(1, ["", "keep thunder", "keep spoon", "undo ivy", "?"]).replies[2..] == [
     ["They can't both fit \"spoon\" in beside \"thunder\"."],
     ["Ivy can't go back without losing \"thunder\"."],
     ["The tuners look at each other. Type help for what to say."],
@@ -1057,7 +1014,7 @@ test "a word that can't stand beside a kept one is refused, and the kept one bar
 
 test "undo after undo swaps a repeat in and out, until a round that both tuners sit out" {
   pinning: List<Text> = ["", "ivy", "keep slack", "", "keep feet", "whack fitz 4"]
-  replies = replies_to(12, pinning + ["undo fitz", "undo fitz", "undo fitz", "", "undo fitz"])
+  replies = Evening(12, pinning + ["undo fitz", "undo fitz", "undo fitz", "", "undo fitz"]).replies
   (plain, repeating) = (verses_in(replies[4]), verses_in(replies[5]))
   expect repeating.contains("You left it at home, and your notes have gone slack.")
   expect replies[6..9]
@@ -1073,7 +1030,7 @@ test "undo after undo swaps a repeat in and out, until a round that both tuners 
 
 test "a loser sings a word with its new beat, and quotes it with the old one" {
   orders: List<Text> = ["teach MAN-go", "go", "Fitz wins.", "teach man-GO", "", "winner ivy"]
-  replies = replies_to(3, orders)
+  replies = Evening(3, orders).replies
   expect replies[2][0] == "Fitz takes the drum. Fitz 1, Ivy 0."
   expect replies[3][..2] == ["The tuners try it over: man-GO.", show.keeping("mango")]
   expect verses_in(replies[4]).ends_with("""
@@ -1088,19 +1045,19 @@ test "a loser sings a word with its new beat, and quotes it with the old one" {
 
 test "a line whose boast holds a kept word can't be whacked, but the other line can" {
   orders: List<Text> = ["", "keep “spoon”", "whack line 2", "whack Fitz’s line 1"]
-  replies = replies_to(1, orders)
+  replies = Evening(1, orders).replies
   expect replies[1][0] == show.keeping("spoon") and replies[2] == [couplet_refusal(:fitz)]
   expect blows_in(replies[3]) == ["The liquids explode, [and I'm heard on the moon.]"]
 }
 
 test "a word that only the loser's answer could use is refused" {
-  replies = replies_to(2, ["", "fitz", "keep panyard", ""])
+  replies = Evening(2, ["", "fitz", "keep panyard", ""]).replies
   expect replies[2] == ["They can't both make \"panyard\" fit this label."]
-  expect replies[3] == replies_to(2, ["", "fitz", ""])[2]
+  expect replies[3] == Evening(2, ["", "fitz", ""]).replies[2]
 }
 
 test "two words whose beats come third are both sung" {
-  expect verses_in(reply_to(16, ["teach tri-ni-DAD", "teach ma-ga-ZINE", ""])).ends_with("""
+  expect Evening(16, ["teach tri-ni-DAD", "teach ma-ga-ZINE", ""]).verses().ends_with("""
     Fitz sings:
         Go read the front page; 'Magazine' shakes my stand.
         Dispose of your pride; 'Trinidad' rocks my band.
