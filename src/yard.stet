@@ -9,7 +9,7 @@ import ./show
 import ./stroke { Stroke }
 
 pub type Yard {
-  contest: Contest,
+  pub readonly contest: Contest,
   banter: Banter,
   rng: random.Rng,  // decides who speaks up, and has no effect on the verses
   pub readonly is_closed: Bool = false,
