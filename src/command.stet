@@ -99,7 +99,9 @@ test "the marks around the judge's words make no difference" {
   expect parse("{order} {open}{words}{stop}{close}") == plain
 }
 
-test "nor do hyphens between the letters of a word that's kept or whacked" (breaks: u16) {
+test "hyphens between the letters of a word that's kept or whacked make no difference" (
+  breaks: u16,
+) {
   order = each("keep", "whack", "whack Ivy")
   words = each("caLYPso", "\"Won't\"", "été", "my pan's a gem", "ivy", "line 12")
   var marked = ""
@@ -113,7 +115,7 @@ test "nor do hyphens between the letters of a word that's kept or whacked" (brea
   expect (marked, parse("{order} {marked}")) == (marked, parse("{order} {words}"))
 }
 
-test "any other hyphen stays" {
+test "a hyphen that isn't between two letters stays in the word" {
   word = each("-", "-so", "so-", "man--go", "b-52", "1-2", "pan-'s")
   expect parse("keep {word}") == :keep(word)
   expect parse("whack {word}") == :whack([:fitz, :ivy], :words([word]))

@@ -386,7 +386,10 @@ test "whacked words leave their line, unless no verse is without them" (seed: u3
   check_shedding(second_drum(seed), seed)
 }
 
-test "whacked words leave their line in the same way beside a taught word" (seed: u32, shape: u8) {
+test "beside a taught word, whacked words leave their line, unless no verse is without them" (
+  seed: u32,
+  shape: u8,
+) {
   set_time_limit(120s)
   check_shedding(taught_second_drum(seed, shape), seed)
 }
@@ -500,7 +503,7 @@ test "no boast stands twice in a verse, if any verse that obeys the judge avoids
   check_repeats(second_drum(seed), seed)
 }
 
-test "nor does a boast about a tune stand twice, if it can be avoided" (seed: u32, shape: u8) {
+test "no boast about a tune stands twice in a verse, if it can be avoided" (seed: u32, shape: u8) {
   set_time_limit(120s)
   check_repeats(taught_second_drum(seed, shape), seed)
 }
@@ -582,7 +585,10 @@ test "a whack costs no line and no blow that a fresh change would spare" (seed: 
   check_sparing_whacks(second_drum(seed), seed)
 }
 
-test "nor does a whack beside a taught word" (seed: u32, shape: u8) {
+test "beside a taught word, a whack costs no line and no blow that a fresh change would spare" (
+  seed: u32,
+  shape: u8,
+) {
   set_time_limit(120s)
   check_sparing_whacks(taught_second_drum(seed, shape), seed)
 }
