@@ -2,11 +2,11 @@
 import random
 import ./boast { Tuner }
 import ./draft
+import ./heard { Heard }
 import ./label { Label }
 import ./quotation
 import ./rules
 import ./stroke { Stroke }
-import ./taste { Heard }
 import ./tune { Tune }
 import ./verse { LineIndex, Pointer, Verse }
 import ./work { Mood, Work }

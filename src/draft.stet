@@ -1,51 +1,56 @@
 // What a tuner means to do to a whole verse. Each couplet is planned alone, and they're then
 // brought to agree, so that no boast stands in both.
+import ./demand { Demand }
 import ./grammar { Choice, Slot }
 import ./plan
 import ./rules
 import ./taste { Taste }
 import ./verse { Blow, Couplet, LineIndex, Spot, Verse }
 
-// The plan for one couplet. Its taste holds the judge's demands, so any new plan meets them too.
-pub type Sketch { couplet: Couplet, taste: Taste, first: Spot, pub readonly blows: List<Blow> }
+// The plan for one couplet. It keeps the demands that it was made for, so a new plan meets them
+// too.
+pub type Sketch {
+  couplet: Couplet,
+  taste: Taste,
+  demands: List<Demand> = [],
+  first: Spot = plan.opening_spot,  // where the blows begin
+  pub readonly blows: List<Blow> = [],
+}
 
 // Leaves a finished couplet as it is. Returns none for one that can't be finished.
 pub fn Sketch.of(couplet: Couplet, taste: Taste) -> Sketch? {
   claim if couplet.is_finished() { result is not none }
 
-  if not couplet.is_finished() { return planned(couplet, taste, plan.opening_spot) }
-  Sketch { couplet, taste, first: plan.opening_spot, blows: [] }
+  idle = Sketch { couplet, taste }
+  if couplet.is_finished() { idle } else { idle.meeting([]) }
 }
 
-fn planned(couplet: Couplet, taste: Taste, first: Spot) -> Sketch? {
-  Sketch { couplet, taste, first, blows: try plan.finish(couplet, taste, first) }
-}
-
-fn Sketch.without(self, boast: Size) -> Sketch? {
-  var taste = @taste
-  taste.rule_out(@couplet, boast)
-  planned(@couplet, taste, @first)
+// Plans the couplet again, to meet these demands as well. Returns none if no couplet can.
+fn Sketch.meeting(self, more: [Demand]) -> Sketch? {
+  demands = @demands + more
+  blows = try plan.finish(@couplet, @taste, demands, @first)
+  Sketch { ..self, demands, blows }
 }
 
 // Returns none if this line's boast can't go.
-fn Sketch.dropping_boast(self, line: LineIndex) -> Sketch? {
-  var taste = @taste
-  taste.tire_of(@couplet, line)
-  planned(@couplet, taste, Spot { line, slot: @couplet.lines[line].boast_slot() })
+fn Sketch.dropping_boast(self, index: LineIndex) -> Sketch? {
+  line = @couplet.lines[index]
+  var sketch = Sketch { ..self, first: Spot { line: index, slot: line.boast_slot() } }
+  sketch.taste.tire_of_rhyme(@couplet, index)
+  sketch.meeting([:drop(line.boast() else panic("a finished line has a boast"))])
 }
 
 // Returns none if the spot can't change. The words that the judge pointed at leave its line if they
 // can, whatever else that costs.
 fn Sketch.whacking(self, spot: Spot, words: [Text]) -> Sketch? {
-  var taste = @taste
-  taste.reject(@couplet, spot, words)
+  var sketch = Sketch { ..self, first: spot }
+  sketch.taste.avoid_words(@couplet, spot.line, words)
+  demands = demand.of_whack(@couplet, spot)
   if not words.is_empty() and not is_kept_by_line(@couplet, spot.line, words) {
-    var strict = copy taste
-    strict.ban(spot.line, words)
-    if planned(@couplet, strict, spot) is some(sketch) { return sketch }
+    if sketch.meeting(demands + [:shed(spot.line, words.list())]) is some(rid) { return rid }
   }
 
-  planned(@couplet, taste, spot)
+  sketch.meeting(demands)
 }
 
 // Whether it's a kept word that could leave this line only by moving to the other.
@@ -103,7 +108,7 @@ fn Draft.varied_within(self, parts: Size, tolerated: [Size]) -> Draft {
   tolerant = @varied_within(parts, tolerated + [boast])
   var better = List<Draft>()
   for part in 0..parts {
-    sketch = @sketches[part].without(boast) else continue
+    sketch = @sketches[part].meeting([:drop(boast)]) else continue
     other = @replacing(part, sketch).varied_within(parts, tolerated)
     if other.repeats().size < tolerant.repeats().size { better.push(other) }
   }
@@ -135,19 +140,26 @@ pub fn topping(verse: Verse, tastes: [Taste], line: LineIndex) -> Draft {
 
 // Returns none if the spot can't change. The tuner makes a fresh change to just that spot, or else
 // to just its line, unless a free hand would do better at losing the whacked words or a repeat.
-pub fn whacking(verse: Verse, tastes: [Taste], part: Size, spot: Spot, words: [Text]) -> Draft? {
+pub fn whacking(
+  verse: Verse,
+  tastes: [Taste],
+  part: Size,
+  spot: Spot,
+  words: [Text],
+  stale: Set<Size>,
+) -> Draft? {
   var draft = standing(verse, tastes)
   draft.sketches[part] = try draft.sketches[part].whacking(spot, words)
 
   // If the other couplet has to give up a boast, the whacked one would often be the handiest.
   if verse.couplets[part].choice(spot).boast is some(boast) {
-    for edit sketch in draft.sketches { sketch.taste.steer_clear_of(sketch.couplet, boast) }
+    for edit sketch in draft.sketches { sketch.taste.avoid_boast(sketch.couplet, boast) }
   }
 
   free = draft.varied()
   whole_line = Slot.all.map(slot => Spot { line: spot.line, slot })
   for spots in [[spot].list(), whole_line] {
-    sparing = (draft.confined(part, spots) else continue).varied()
+    sparing = (draft.confined(part, spots, stale) else continue).varied()
     if sparing.leftovers(part, spot.line, words) <= free.leftovers(part, spot.line, words) {
       return sparing
     }
@@ -158,15 +170,14 @@ pub fn whacking(verse: Verse, tastes: [Taste], part: Size, spot: Spot, words: [T
 
 // Plans a couplet again, as a fresh change to these spots, and lets nothing else in the verse
 // change. Returns none if that can't meet the judge's demands.
-fn Draft.confined(self, part: Size, spots: [Spot]) -> Draft? {
-  var sketches = @sketches
-  for at, edit sketch in sketches {
-    sketch.taste.confine(sketch.couplet, if at == part { spots } else { [] })
+fn Draft.confined(self, part: Size, spots: [Spot], stale: Set<Size>) -> Draft? {
+  sparing = try @sketches[part].meeting([:confine(spots.list()), :stay_fresh(stale)])
+  var draft = @replacing(part, sparing)
+  for at, edit sketch in draft.sketches {
+    if at != part { sketch.demands.push(:confine([])) }
   }
 
-  whacked = sketches[part]
-  sketches[part] = try planned(whacked.couplet, whacked.taste, whacked.first)
-  Draft { sketches }
+  draft
 }
 
 // Whether a line would still have the whacked words, and then how many boasts would stand twice.

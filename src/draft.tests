@@ -1,8 +1,8 @@
 import random
 import ./boast { boasts }
+import ./heard { Heard }
 import ./phrase { Phrase }
 import ./samples { brief_label, finished_couplet, label_reading, put, texts }
-import ./taste { Heard }
 
 fn answer_to(quote: Str) -> Couplet {
   at = boasts.find_where(boast => Phrase(boast.marked).text == quote) else panic("no such boast")
@@ -40,7 +40,8 @@ fn Verse.times_sung(self, words: Str) -> Int {
 }
 
 fn whack_comeback(verse: Verse) -> Verse {
-  draft = whacking(verse, any_tastes(verse), 1, Spot { line: 1, slot: :tail }, [])
+  stale = Heard().stale_boasts(:fitz)
+  draft = whacking(verse, any_tastes(verse), 1, Spot { line: 1, slot: :tail }, [], stale)
   (draft else panic("the whack was refused")).verse()
 }
 

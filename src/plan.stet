@@ -1,4 +1,5 @@
 // Turns the couplet that a tuner is aiming for into blows, in the order that a tuner would strike.
+import ./demand { Demand }
 import ./grammar { Slot }
 import ./rhyme
 import ./search
@@ -18,13 +19,23 @@ pub fn after(couplet: Couplet, blows: [Blow]) -> Couplet? {
   struck
 }
 
-// Returns blows that leave the couplet finished, or none if no verse can meet the taste's demands.
+// Returns blows that leave the couplet finished, or none if no verse can meet the demands.
 // A tuner who is reworking a couplet begins at `first`.
-pub fn finish(couplet: Couplet, taste: Taste, first: Spot = opening_spot) -> List<Blow>? {
+pub fn finish(
+  couplet: Couplet,
+  taste: Taste,
+  demands: [Demand] = [],
+  first: Spot = opening_spot,
+) -> List<Blow>? {
   claim if result is some(blows) { after(couplet, blows) is some(end) and end.is_finished() }
 
-  target = try search.best_lines(couplet, taste, lines => route(couplet, lines, first) is not none)
-  blows = with_false_start(couplet, target, taste)
+  target = try search.best_lines(
+    couplet,
+    taste,
+    demands,
+    lines => route(couplet, lines, first) is not none,
+  )
+  blows = with_false_start(couplet, target, taste, demands)
     else route(couplet, target, first)
     else panic("the target was within reach")
   if not (after(couplet, blows) is some(end) and end.is_finished()) {
@@ -120,12 +131,17 @@ fn differences(couplet: Couplet, target: [Line; 2], first: Spot) -> List<Blow> {
 
 // A tuner with a raw label grabs the first rhyme that's to hand, and knocks it out again on seeing
 // something better for the other line.
-fn with_false_start(couplet: Couplet, target: [Line; 2], taste: Taste) -> List<Blow>? {
+fn with_false_start(
+  couplet: Couplet,
+  target: [Line; 2],
+  taste: Taste,
+  demands: [Demand],
+) -> List<Blow>? {
   if couplet.rhymes() { return none }
   for line in 0..2 {
     neighbor = 1 - line
     if target[neighbor].last_word() == couplet.lines[neighbor].last_word() { continue }
-    blow = quick_rhyme(couplet, line, target, taste) else continue
+    blow = quick_rhyme(couplet, line, target, taste, demands) else continue
     started = after(couplet, [blow]) else continue
     return [blow] + (route(started, target, Spot { line: neighbor, slot: :aside }) else continue)
   }
@@ -134,13 +150,20 @@ fn with_false_start(couplet: Couplet, target: [Line; 2], taste: Taste) -> List<B
 }
 
 // The best tail for a line that rhymes with its neighbor as it stands, and isn't in the target.
-fn quick_rhyme(couplet: Couplet, line: LineIndex, target: [Line; 2], taste: Taste) -> Blow? {
+fn quick_rhyme(
+  couplet: Couplet,
+  line: LineIndex,
+  target: [Line; 2],
+  taste: Taste,
+  demands: [Demand],
+) -> Blow? {
   spot = Spot { line, slot: :tail }
   neighbor_end = try couplet.lines[1 - line].last_word()
   var best: Blow? = none, best_merit = Int.min_value()
-  for pick, choice in couplet.lines[line].form.choices_in(:tail) {
+  for pick in demand.allowed_picks(demands, couplet, spot) {
+    choice = couplet.lines[line].form.choices_in(:tail)[pick]
     end = choice.phrase.words.last() else continue
-    merit = taste.merit(spot, pick) else continue
+    merit = taste.merit(spot, pick)
     is_saved_for_later = target.any(aim => aim.boast() == choice.boast)
     if merit > best_merit and rhyme.rhymes(end, neighbor_end) and not is_saved_for_later {
       best = Blow { spot, pick }

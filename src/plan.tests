@@ -1,9 +1,9 @@
 import random
 import ./boast { Tuner, boasts }
+import ./heard { Heard }
 import ./label { Label }
 import ./phrase { Phrase }
 import ./samples { brief_label, every_boast, every_warning, texts }
-import ./taste { Heard }
 
 fn blows_for(label: Label, tuner: Tuner, seed: Int) -> List<Blow>? {
   var rng = random.new(seed)

@@ -1,5 +1,6 @@
-// Finds the finished couplet that best suits a taste. It weighs every line that the grammar has, so
-// if it finds none, there's none to find.
+// Finds the finished couplet that meets some demands and best suits a taste. It weighs every line
+// that the grammar has, so if it finds none, there's none to find.
+import ./demand { Demand }
 import ./grammar { Slot }
 import ./meter { Progress }
 import ./rhyme { Ending }
@@ -19,31 +20,38 @@ data Candidate {
 data Opening { line: Line, progress: Progress, merit: Int }
 
 // Returns the candidates for a line, with the best first.
-fn candidates(couplet: Couplet, index: LineIndex, taste: Taste) -> List<Candidate> {
+fn candidates(
+  couplet: Couplet,
+  index: LineIndex,
+  taste: Taste,
+  demands: [Demand],
+) -> List<Candidate> {
   var openings: List<Opening> = [
     Opening { line: Line { form: couplet.lines[index].form }, progress: Progress(), merit: 0 },
   ]
 
   for slot in Slot.all {
-    openings =
-      openings.flat_map(opening => continuations(opening, Spot { line: index, slot }, taste))
+    spot = Spot { line: index, slot }
+    picks = demand.allowed_picks(demands, couplet, spot)
+    openings = openings.flat_map(opening => continuations(opening, spot, picks, taste))
   }
 
   openings
     .filter_map(opening => as_candidate(opening, couplet.kept))
-    .filter(candidate => taste.permits(index, candidate.line))
+    .filter(candidate => demand.allow_line(demands, index, candidate.line))
     .sorted_by(candidate => -candidate.merit)
 }
 
-fn continuations(opening: Opening, spot: Spot, taste: Taste) -> List<Opening> {
+fn continuations(opening: Opening, spot: Spot, picks: [Size], taste: Taste) -> List<Opening> {
   var found = List<Opening>()
-  for pick, choice in opening.line.form.choices_in(spot.slot) {
+  choices = opening.line.form.choices_in(spot.slot)
+  for pick in picks {
+    choice = choices[pick]
     if opening.progress.is_whole_line() and choice.boast is not none { continue }
     progress = opening.progress.after(choice.phrase.stresses) else continue
-    merit = taste.merit(spot, pick) else continue
     var line = opening.line
     line.picks[Int(spot.slot)] = pick
-    found.push(Opening { line, progress, merit: opening.merit + merit })
+    found.push(Opening { line, progress, merit: opening.merit + taste.merit(spot, pick) })
   }
 
   found
@@ -67,10 +75,15 @@ fn echo_penalty(first: Candidate, second: Candidate) -> Int {
   30 * first.line.boast_words().count(word => word.size >= 4 and others.has(word))
 }
 
-pub fn best_lines(couplet: Couplet, taste: Taste, can_reach: fn([Line; 2]) -> Bool) -> [Line; 2]? {
-  seconds_by_sound = candidates(couplet, 1, taste).group_by(second => second.ending.sound)
+pub fn best_lines(
+  couplet: Couplet,
+  taste: Taste,
+  demands: [Demand],
+  can_reach: fn([Line; 2]) -> Bool,
+) -> [Line; 2]? {
+  seconds_by_sound = candidates(couplet, 1, taste, demands).group_by(second => second.ending.sound)
   var best: [Line; 2]? = none, best_merit = Int.min_value()
-  for first in candidates(couplet, 0, taste) {
+  for first in candidates(couplet, 0, taste, demands) {
     for second in seconds_by_sound.get(first.ending.sound) else continue {
       if first.merit + second.merit <= best_merit { break }  // The rest are no better.
       if not first.ending.rhymes_with(second.ending) or first.boast == second.boast { continue }

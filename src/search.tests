@@ -1,8 +1,8 @@
 import random
 import ./grammar { Form }
+import ./heard { Heard }
 import ./label { Label, WarningKind }
 import ./samples { boasts_about, every_warning, shapes, taught }
-import ./taste { Heard }
 import ./phrase
 
 // There are too many labels to try them all. But if every warning can end on each of two words that
@@ -12,7 +12,7 @@ test "any two warnings make a couplet" {
   var rng = random.new(1)
   for warning in every_warning() {
     couplet = verse.from_label(Label { warnings: [warning, warning] })
-    found = candidates(couplet, 0, Taste(:fitz, couplet, Heard(), edit rng))
+    found = candidates(couplet, 0, Taste(:fitz, couplet, Heard(), edit rng), [])
     ends = found.filter_map(candidate => candidate.line.last_word())
     expect (warning.text(), ends.has("king") and ends.has("sing")) == (warning.text(), true)
 
@@ -32,7 +32,7 @@ test "any two warnings make a couplet for any two tunes" {
   for warning in every_warning().filter(it => it.kind == kind) {
     var couplet = verse.from_label(Label { warnings: [warning, warning] })
     for tune in tunes { couplet = couplet.with_tune(tune) }
-    found = candidates(couplet, 0, Taste(:fitz, couplet, Heard(), edit rng))
+    found = candidates(couplet, 0, Taste(:fitz, couplet, Heard(), edit rng), [])
       .filter(candidate => candidate.ending.sound == rhyme.ending_of("king")?.sound)
     for tune in tunes {
       endings = Set.of(found.filter(it => it.line.tune() == tune).map(it => it.ending))
@@ -44,7 +44,7 @@ test "any two warnings make a couplet for any two tunes" {
 test "every line that the search weighs scans and keeps its warning" (seed: u32) {
   var rng = random.new(seed)
   couplet = verse.from_label(label.generate(edit rng))
-  found = candidates(couplet, 1, Taste(:ivy, couplet, Heard(), edit rng))
+  found = candidates(couplet, 1, Taste(:ivy, couplet, Heard(), edit rng), [])
   expect found.all(candidate => candidate.line.scans() and candidate.line.is_recognizable())
 }
 
@@ -62,14 +62,20 @@ fn thinned(form: Form, first_boast: Int, edit rng: random.Rng) -> Form {
   Form { ..form, choices }
 }
 
-// Tries every mix of picks, with none of the search's shortcuts.
-fn sound_lines(couplet: Couplet, index: LineIndex, taste: Taste) -> List<Line> {
+// Tries every mix of picks, with none of the search's shortcuts. A whack rules out the phrase at
+// its spot, and any boast that the phrase holds.
+fn sound_lines(couplet: Couplet, index: LineIndex, whacked: Spot?) -> List<Line> {
   var lines: List<Line> = [couplet.lines[index]]
   for slot in Slot.all {
     var longer = List<Line>()
     for line in lines {
-      for pick in 0..line.form.choices_in(slot).size {
-        if taste.merit(Spot { line: index, slot }, pick) is none { continue }
+      for pick, choice in line.form.choices_in(slot) {
+        if whacked is some(spot) {
+          was = couplet.choice(spot)
+          if spot == Spot { line: index, slot } and choice == was { continue }
+          if was.boast is not none and choice.boast == was.boast { continue }
+        }
+
         var next = line
         next.picks[Int(slot)] = pick
         longer.push(next)
@@ -101,13 +107,17 @@ test "the search finds a couplet whenever trying every line would" {
     words = forms.flat_map(form => form.choices.flatten()).flat_map(choice => choice.phrase.words)
     for _ in 0..rng.below(3) { couplet.keep(rng.choice(words) else panic("no words")) }
 
-    var taste = Taste(:ivy, couplet, Heard(), edit rng)
-    if rng.chance(0.5) {
-      taste.reject(couplet, Spot { line: 1, slot: Slot.all[rng.below(5)] }, [])
+    taste = Taste(:ivy, couplet, Heard(), edit rng)
+    whacked: Spot? = if rng.chance(0.5) {
+      Spot { line: 1, slot: Slot.all[rng.below(5)] }
+    } else {
+      none
     }
 
-    (firsts, seconds) = (sound_lines(couplet, 0, taste), sound_lines(couplet, 1, taste))
-    if best_lines(couplet, taste, _ => true) is some([first, second]) {
+    demands = whacked.map(spot => demand.of_whack(couplet, spot)) else []
+
+    (firsts, seconds) = (sound_lines(couplet, 0, whacked), sound_lines(couplet, 1, whacked))
+    if best_lines(couplet, taste, demands, _ => true) is some([first, second]) {
       expect firsts.has(first) and seconds.has(second) and is_couplet(first, second, couplet.kept)
       found += 1
     } else {

@@ -3,9 +3,10 @@
 import random
 import ./boast { Tuner }
 import ./draft { Draft, Sketch }
+import ./heard { Heard }
 import ./rules
 import ./stroke { Stroke }
-import ./taste { Heard, Taste }
+import ./taste { Taste }
 import ./verse { Blow, Pointer, Spot, Verse }
 
 // All that changes when a tuner tries a verse out. An order that may be refused works on a copy.
@@ -131,7 +132,8 @@ pub fn for_whack(
   }
 
   tastes = mood.draw_tastes(tuner, verse, part)
-  drafted = try draft.whacking(verse, tastes, part, spot, pointer.words_meant())
+  stale = mood.heard.stale_boasts(tuner)
+  drafted = try draft.whacking(verse, tastes, part, spot, pointer.words_meant(), stale)
   var work = Work { tuner, verse }
   work.follow(drafted, part, edit mood.heard)
 
