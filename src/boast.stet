@@ -29,7 +29,6 @@ pub data Boast {
 const boasts_file: [u8] = embed "stock/boasts.txt"
 const tunes_file: [u8] = embed "stock/tunes.txt"
 
-// Those that name a tune come last.
 pub const boasts: List<Boast> =
   (stock.rows(boasts_file) + stock.rows(tunes_file)).map(row => read_boast(row))
 

@@ -69,10 +69,12 @@ fn as_candidate(opening: Opening, kept: [Text]) -> Candidate? {
   }
 }
 
+const echoed_word_penalty = 30
+
 // Two boasts about the same hammer or the same tune sound as if the tuner had run dry.
 fn echo_penalty(first: Candidate, second: Candidate) -> Int {
   others = second.line.boast_words()
-  30 * first.line.boast_words().count(word => word.size >= 4 and others.has(word))
+  echoed_word_penalty * first.line.boast_words().count(word => word.size >= 4 and others.has(word))
 }
 
 pub fn best_lines(

@@ -100,7 +100,7 @@ test "the search finds a couplet whenever trying every line would" {
   set_time_limit(120s)
   var rng = random.new(1), found = 0
   for _ in 0..300 {
-    first_boast = rng.below(boasts_about(none).size)
+    first_boast = (rng.choice(boasts_about(none)) else panic("no boasts")).at
     forms =
       label.generate(edit rng).warnings.map(w => thinned(grammar.form_of(w), first_boast, edit rng))
     var couplet = Couplet(forms[0], forms[1])
