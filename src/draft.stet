@@ -70,6 +70,9 @@ fn Sketch.end(self) -> Couplet {
 // A sketch for each couplet of a verse.
 pub data Draft { sketches: List<Sketch> }
 
+// The label's couplet comes before any answer.
+const label_part = 0
+
 // Finishes any couplet that isn't finished, each to its own taste.
 fn Draft.of(verse: Verse, tastes: [Taste]) -> Draft? {
   claim if rules.is_finished(verse) { result is not none }
@@ -79,7 +82,8 @@ fn Draft.of(verse: Verse, tastes: [Taste]) -> Draft? {
   Draft { sketches }
 }
 
-fn standing(verse: Verse, tastes: [Taste]) -> Draft {
+// Leaves a finished verse as it is.
+fn Draft.idle(verse: Verse, tastes: [Taste]) -> Draft {
   Draft.of(verse, tastes) else panic("a verse that has had a round is finished")
 }
 
@@ -97,19 +101,23 @@ fn Draft.repeats(self) -> List<Size> {
 
 fn Draft.merit(self) -> Int { @sketches.sum(sketch => sketch.taste.merit_of(sketch.end())) }
 
-// Returns a draft with as few repeats as there can be, which is this one if none has fewer.
-pub fn Draft.varied(self) -> Draft { @varied_within(@sketches.size, []) }
+// Which couplets a tuner may plan again to end a repeat.
+type Leeway = label_couplet | whole_verse
 
-// The same, where only the first `parts` couplets may be planned again. A repeated boast either
-// leaves one couplet, leaves the other or is `tolerated`, so trying all three misses no verse.
-// There are few to try, since an answer has only the boasts that rhyme with its quotation.
-fn Draft.varied_within(self, parts: Size, tolerated: [Size]) -> Draft {
+// Returns a draft with as few repeats as there can be, which is this one if none has fewer.
+pub fn Draft.varied(self) -> Draft { @varied_within(:whole_verse) }
+
+// A repeated boast either leaves one couplet, leaves the other or is `tolerated`, so trying all
+// three misses no verse. There are few to try, since an answer has only the boasts that rhyme with
+// its quotation.
+fn Draft.varied_within(self, leeway: Leeway, tolerated: [Size] = []) -> Draft {
   boast = @repeats().first_where(boast => not tolerated.has(boast)) else return copy self
-  tolerant = @varied_within(parts, tolerated + [boast])
+  tolerant = @varied_within(leeway, tolerated + [boast])
   var better = List<Draft>()
-  for part in 0..parts {
+  for part in 0..@sketches.size {
+    if leeway == :label_couplet and part != label_part { continue }
     sketch = @sketches[part].meeting([:drop(boast)]) else continue
-    other = @replacing(part, sketch).varied_within(parts, tolerated)
+    other = @replacing(part, sketch).varied_within(leeway, tolerated)
     if other.repeats().size < tolerant.repeats().size { better.push(other) }
   }
 
@@ -119,19 +127,19 @@ fn Draft.varied_within(self, parts: Size, tolerated: [Size]) -> Draft {
 // Whether an earlier verse has more repeats than its kept words force. The verse that stands now
 // has the same grammar, but may be keeping a word in the other couplet, so that's tried too.
 pub fn repeats_needlessly(earlier: Verse, now: Verse, tastes: [Taste]) -> Bool {
-  repeats = standing(earlier, tastes).repeats().size
-  repeats > 0 and [earlier, now].any(it => standing(it, tastes).varied().repeats().size < repeats)
+  repeats = Draft.idle(earlier, tastes).repeats().size
+  repeats > 0 and [earlier, now].any(it => Draft.idle(it, tastes).varied().repeats().size < repeats)
 }
 
 // For a later round, in which the label's couplet drops a boast: this line's, or else the other's.
 // The tuner would sooner sit the round out than repeat one, and touches the answer only to end a
 // repeat that an earlier whack left.
 pub fn topping(verse: Verse, tastes: [Taste], line: LineIndex) -> Draft {
-  idle = standing(verse, tastes)
+  idle = Draft.idle(verse, tastes)
   least = idle.varied()
   for at in [line, 1 - line] {
-    sketch = idle.sketches[0].dropping_boast(at) else continue
-    draft = idle.replacing(0, sketch).varied_within(1, [])
+    sketch = idle.sketches[label_part].dropping_boast(at) else continue
+    draft = idle.replacing(label_part, sketch).varied_within(:label_couplet)
     if draft.repeats().size <= least.repeats().size { return draft }
   }
 
@@ -148,7 +156,7 @@ pub fn whacking(
   words: [Text],
   stale: Set<Size>,
 ) -> Draft? {
-  var draft = standing(verse, tastes)
+  var draft = Draft.idle(verse, tastes)
   draft.sketches[part] = try draft.sketches[part].whacking(spot, words)
 
   // If the other couplet has to give up a boast, the whacked one would often be the handiest.
@@ -192,9 +200,9 @@ pub fn keeping(verse: Verse, tastes: [Taste], word: Text) -> (Size, Draft)? {
   claim if result is some((part, _)) { part < verse.couplets.size }
   claim if rules.is_finished(verse) and verse.has_word(word) { result is not none }
 
-  first = verse.couplets.find_where(couplet => couplet.has_word(word)) else 0
+  first = verse.couplets.find_where(couplet => couplet.has_word(word)) else label_part
   preferred = keeping_in(verse, tastes, first, word)
-  is_faultless = preferred is some(draft) and draft.faults() == (0, false)
+  is_faultless = preferred is some(draft) and draft.faults() == Faults {}
   if verse.couplets.size == 2
       and not is_faultless
       and keeping_in(verse, tastes, 1 - first, word) is some(other) {
@@ -215,8 +223,15 @@ fn keeping_in(verse: Verse, tastes: [Taste], part: Size, word: Text) -> Draft? {
   (try Draft.of(holder, tastes)).varied()
 }
 
-// How many boasts stand twice, and then whether a spare retort or wording comes in.
-fn Draft.faults(self) -> (Int, Bool) {
+// What a kept word costs a verse. A repeat is worse than bringing in a spare retort or wording.
+data Faults { repeats: Int = 0, brings_in_spare: Bool = false }
+
+Faults is Ordered
+
+fn Draft.faults(self) -> Faults {
   struck = @sketches.flat_map(sketch => sketch.struck_choices())
-  (@repeats().size, struck.any(choice => choice.favor == :last_resort))
+  Faults {
+    repeats: @repeats().size,
+    brings_in_spare: struck.any(choice => choice.favor == :last_resort),
+  }
 }

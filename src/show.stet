@@ -85,7 +85,7 @@ pub fn drum(contest: Contest) -> Text {
 }
 
 // The label, and the verses if there are any yet.
-pub fn standing(contest: Contest) -> Text {
+pub fn label_and_verses(contest: Contest) -> Text {
   var rows: List<Text> = ["The label said: {contest.label.text()}"]
   if not contest.kept.is_empty() { rows.push("Both must keep: {kept_words(contest)}") }
   if not contest.is_hammered() { return rows.join("\n") }

@@ -79,9 +79,9 @@ pub fn Spectator.judge(edit self, edit yard: Yard, step: Step) {
 
 // This would show a change that no blow announced, even after a refusal.
 fn Spectator.look(edit self, edit yard: Yard) {
-  standing = yard.hear("show")
-  expect standing[0].contains(" sings:") == @is_sung and excuses_in(standing) == []
-  @watch(standing)
+  shown = yard.hear("show")
+  expect shown[0].contains(" sings:") == @is_sung and excuses_in(shown) == []
+  @watch(shown)
 }
 
 // A later round leaves an answer alone, except to end a repeat, and a tuner who strikes no blow in

@@ -60,14 +60,14 @@ fn Yard.obey(edit self, order: Command) -> List<Text> {
     }
     :undo(tuner) => {
       @contest.undo(tuner)
-      [show.going_back(tuner), show.standing(@contest)]
+      [show.going_back(tuner), show.label_and_verses(@contest)]
     }
     :winner(winner) => {
       @contest.name_winner(winner)
       last_words = "{@banter.remark(winner, :wins)}\n{@banter.remark(winner.rival(), :loses)}"
       [show.verdict(@contest, winner), last_words] + @roll_in()
     }
-    :show => [show.standing(@contest)]
+    :show => [show.label_and_verses(@contest)]
     :help => [show.help]
     :quit => @close()
   }
@@ -92,7 +92,7 @@ fn Yard.race(edit self, strokes: [Stroke], excuses: [Text] = []) -> List<Text> {
     }
   }
 
-  passages + excuses + [show.standing(@contest)]
+  passages + excuses + [show.label_and_verses(@contest)]
 }
 
 // Who speaks up after a blow, if anyone does.
