@@ -1,11 +1,13 @@
 // What a tuner means to do to a whole verse. Each couplet is planned alone, and they're then
 // brought to agree, so that no boast stands in both.
+part whack
+
 import ./demand { Demand }
 import ./grammar { Choice, Slot }
 import ./plan
 import ./rules
 import ./taste { Taste }
-import ./verse { Blow, Couplet, LineIndex, Spot, Verse }
+import ./verse { Blow, Couplet, LineIndex, Pointer, Spot, Verse }
 
 // The plan for one couplet. It keeps the demands that it was made for, so a new plan meets them
 // too.
@@ -38,24 +40,6 @@ fn Sketch.dropping_boast(self, index: LineIndex) -> Sketch? {
   var sketch = Sketch { ..self, first: Spot { line: index, slot: line.boast_slot() } }
   sketch.taste.tire_of_rhyme(@couplet, index)
   sketch.meeting([:drop(line.boast() else panic("a finished line has a boast"))])
-}
-
-// Returns none if the spot can't change. The words that the judge pointed at leave its line if they
-// can, whatever else that costs.
-fn Sketch.whacking(self, spot: Spot, words: [Text]) -> Sketch? {
-  var sketch = Sketch { ..self, first: spot }
-  sketch.taste.avoid_words(@couplet, spot.line, words)
-  demands = demand.of_whack(@couplet, spot)
-  if not words.is_empty() and not is_kept_by_line(@couplet, spot.line, words) {
-    if sketch.meeting(demands + [:shed(spot.line, words.list())]) is some(rid) { return rid }
-  }
-
-  sketch.meeting(demands)
-}
-
-// Whether it's a kept word that could leave this line only by moving to the other.
-fn is_kept_by_line(couplet: Couplet, line: LineIndex, words: [Text]) -> Bool {
-  words is [word] and couplet.kept.has(word) and not couplet.lines[1 - line].has_word(word)
 }
 
 // What each blow puts in its slot.
@@ -144,53 +128,6 @@ pub fn topping(verse: Verse, tastes: [Taste], line: LineIndex) -> Draft {
   }
 
   least
-}
-
-// Returns none if the spot can't change. The tuner makes a fresh change to just that spot, or else
-// to just its line, unless a free hand would do better at losing the whacked words or a repeat.
-pub fn whacking(
-  verse: Verse,
-  tastes: [Taste],
-  part: Size,
-  spot: Spot,
-  words: [Text],
-  stale: Set<Size>,
-) -> Draft? {
-  var draft = Draft.idle(verse, tastes)
-  draft.sketches[part] = try draft.sketches[part].whacking(spot, words)
-
-  // If the other couplet has to give up a boast, the whacked one would often be the handiest.
-  if verse.couplets[part].choice(spot).boast is some(boast) {
-    for edit sketch in draft.sketches { sketch.taste.avoid_boast(sketch.couplet, boast) }
-  }
-
-  free = draft.varied()
-  whole_line = Slot.all.map(slot => Spot { line: spot.line, slot })
-  for spots in [[spot].list(), whole_line] {
-    sparing = (draft.confined(part, spots, stale) else continue).varied()
-    if sparing.leftovers(part, spot.line, words) <= free.leftovers(part, spot.line, words) {
-      return sparing
-    }
-  }
-
-  free
-}
-
-// Plans a couplet again, as a fresh change to these spots, and lets nothing else in the verse
-// change. Returns none if that can't meet the judge's demands.
-fn Draft.confined(self, part: Size, spots: [Spot], stale: Set<Size>) -> Draft? {
-  sparing = try @sketches[part].meeting([:confine(spots.list()), :stay_fresh(stale)])
-  var draft = @replacing(part, sparing)
-  for at, edit sketch in draft.sketches {
-    if at != part { sketch.demands.push(:confine([])) }
-  }
-
-  draft
-}
-
-// Whether a line would still have the whacked words, and then how many boasts would stand twice.
-fn Draft.leftovers(self, part: Size, line: LineIndex, words: [Text]) -> (Bool, Int) {
-  (@sketches[part].end().lines[line].slot_of(words) is not none, @repeats().size)
 }
 
 // Returns the position of the couplet that takes a new kept word, and the draft that follows. The

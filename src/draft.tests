@@ -41,7 +41,8 @@ fn Verse.times_sung(self, words: Str) -> Int {
 
 fn whack_comeback(verse: Verse) -> Verse {
   stale = Heard().stale_boasts(:fitz)
-  draft = whacking(verse, any_tastes(verse), 1, Spot { line: 1, slot: :tail }, [], stale)
+  whack = Whack { part: 1, spot: Spot { line: 1, slot: :tail }, pointer: :line(4), stale }
+  draft = whacking(verse, any_tastes(verse), whack)
   (draft else panic("the whack was refused")).verse()
 }
 

@@ -2,7 +2,7 @@
 // blows. Nothing here changes the contest, which may still refuse the order.
 import random
 import ./boast { Tuner }
-import ./draft { Draft, Sketch }
+import ./draft { Draft, Sketch, Whack }
 import ./heard { Heard }
 import ./rules
 import ./stroke { Stroke }
@@ -132,8 +132,8 @@ pub fn for_whack(
   }
 
   tastes = mood.draw_tastes(tuner, verse, part)
-  stale = mood.heard.stale_boasts(tuner)
-  drafted = try draft.whacking(verse, tastes, part, spot, pointer.words_meant(), stale)
+  whack = Whack { part, spot, pointer, stale: mood.heard.stale_boasts(tuner) }
+  drafted = try draft.whacking(verse, tastes, whack)
   var work = Work { tuner, verse }
   work.follow(drafted, part, edit mood.heard)
 
