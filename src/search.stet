@@ -33,7 +33,18 @@ fn candidates(
   for slot in Slot.all {
     spot = Spot { line: index, slot }
     picks = demand.allowed_picks(demands, couplet, spot)
-    openings = openings.flat_map(opening => continuations(opening, spot, picks, taste))
+
+    // A line that has its four beats has no room for a boast, and most picks are boasts.
+    choices = couplet.lines[index].form.choices_in(slot)
+    boastless = picks.filter(pick => choices[pick].boast is none)
+    openings = openings.flat_map(opening => {
+      continuations(
+        opening,
+        spot,
+        if opening.progress.is_whole_line() { boastless } else { picks },
+        taste,
+      )
+    })
   }
 
   openings
@@ -46,9 +57,7 @@ fn continuations(opening: Opening, spot: Spot, picks: [Size], taste: Taste) -> L
   var found = List<Opening>()
   choices = opening.line.form.choices_in(spot.slot)
   for pick in picks {
-    choice = choices[pick]
-    if opening.progress.is_whole_line() and choice.boast is not none { continue }
-    progress = opening.progress.after(choice.phrase.stresses) else continue
+    progress = opening.progress.after(choices[pick].phrase.stresses) else continue
     var line = opening.line
     line.picks[Int(spot.slot)] = pick
     found.push(Opening { line, progress, merit: opening.merit + taste.merit(spot, pick) })
