@@ -1,4 +1,5 @@
-// The contest: a drum, a verse from each tuner, and what the judge can do about them.
+// The contest: a drum, a verse from each tuner, and what the judge can do about them. How a tuner
+// carries an order out is in work.stet.
 import random
 import ./boast { Tuner }
 import ./draft
@@ -38,9 +39,8 @@ pub type Contest {
   mood: Mood,
   last_win: ProofOnly<Win?> = proof_only(none),
 
-  // Whether each tuner's earlier verse may come back even if it has a boast twice. A whack can
-  // excuse that, and the excuse lasts through any undo, until the tuner's next round, keep or
-  // whack.
+  // Whether each tuner's earlier verse may come back even if it has a boast twice. An undo sets it,
+  // since a whack's excuse for a repeat lasts until that tuner's next round, keep or whack.
   is_repeat_excused: [Bool; 2] = [false, false],
 }
   // Whenever the judge has verses to look at, they're finished, and have the kept words.
@@ -160,15 +160,16 @@ pub fn Contest.drum_number(self) -> Int { @wins[0] + @wins[1] + 1 }
 
 fn Contest.idle(self, tuner: Tuner) -> Work { Work { tuner, verse: @verse(tuner) } }
 
+fn are_ready(verses: [Verse; 2], kept: [Text]) -> Bool {
+  claim result == every verse in verses { rules.is_ready(verse, kept) }
+
+  verses.all(verse => verse.is_finished() and kept.all(word => verse.has_word(word)))
+}
+
 // The search isn't proved, so its verses are checked before the judge sees them.
 fn checked_verses(works: [Work; 2], kept: [Text]) -> [Verse; 2] {
-  claim every verse in result { rules.is_ready(verse, kept) }
-
   verses = [works[0].verse, works[1].verse]
-  if not verses.all(verse => verse.is_finished() and kept.all(word => verse.has_word(word))) {
-    panic("a tuner stopped before the verse was finished")
-  }
-
+  if not are_ready(verses, kept) { panic("a tuner stopped before the verse was finished") }
   verses
 }
 
