@@ -28,8 +28,8 @@
 - Each tuner's own boasts brag of their own instrument and mock the rival's, though they may also
   say "your cellos" or "your double pan". Any boast may be borrowed.
 - A drum may have any number of rounds. In a later one each tuner drops a boast from the label's
-  couplet. One whose kept words need both boasts, or leave only a repeat to take their place, sits
-  it out.
+  couplet, and leaves any answer alone unless it has a repeat. One whose kept words need both
+  boasts, or leave only a repeat to take their place, sits it out.
 - There are no ties, and no last drum.
 
 ### Answers and repeats

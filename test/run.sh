@@ -2,7 +2,13 @@
 # Plays the built program, $PROGRAM.
 set -eu
 
-# The example in README.md.
+# The example in README.md prints what's shown below it.
+sed -n '/^    \$ /,/^## /p' "$(dirname "$0")/../README.md" | sed '$d; s/^    //' > example
+grep -q ' sings:$' example
+head -n 1 example | sed 's/^\$ //; s|tmp/main|"$PROGRAM"|' | sh > out
+tail -n +2 example | cmp - out
+
+# A short evening, with a kept word, a whack and an answer.
 printf '\nkeep thunder\nwhack ivy 1\nivy\n\nquit\n' | "$PROGRAM" --seed 1 > out
 grep -q '^Both must keep: "thunder"' out
 grep -q '^    The liquids explode, and my bass is pure thunder.$' out
